@@ -1,0 +1,55 @@
+// Generated queues, and slow, plain answers about them, for the other tests.
+import random
+import ./queues { Applicant, Queues }
+
+// Random queues, each with some of the applicants in any order.
+pub fn random_queues(seed: u64, applicant_count: Size, list_count: Size, longest: Size) -> Queues {
+  var rng = random.new(seed), lists = List<List<Applicant>>()
+  for _ in 0..list_count {
+    var list = everyone(applicant_count)
+    rng.shuffle(edit list)
+    list.truncate(rng.below(longest + 1))
+    lists.push(list)
+  }
+
+  Queues { applicant_count, lists }
+}
+
+// Random queues that all follow one hidden order, which has nothing to do with seniority.
+pub fn agreeing_queues(seed: u64, applicant_count: Size, list_count: Size) -> Queues {
+  var rng = random.new(seed), hidden = everyone(applicant_count), lists = List<List<Applicant>>()
+  rng.shuffle(edit hidden)
+  for _ in 0..list_count { lists.push(hidden.filter(_ => rng.below(3) == 0)) }
+  Queues { applicant_count, lists }
+}
+
+pub fn everyone(count: Size) -> List<Applicant> { List.filled_by(count, applicant => applicant) }
+
+// Every order of the applicants, sorted so that those which begin with seniors come first.
+pub fn all_orders(applicants: [Applicant]) -> List<List<Applicant>> {
+  if applicants.is_empty() { return [[]] }
+  var orders = List<List<Applicant>>()
+  for first in applicants {
+    for rest in all_orders(applicants.filter(other => other != first)) {
+      var order: List<Applicant> = [first]
+      orders.push(order + rest)
+    }
+  }
+
+  orders
+}
+
+// Each pair that `order` reverses, as (overtaken, overtaker), once for each queue that has both.
+pub fn reversals(queues: Queues, order: [Applicant]) -> List<(Applicant, Applicant)> {
+  var ranks = List.filled(order.size, 0), found = List<(Applicant, Applicant)>()
+  for rank, applicant in order { ranks[applicant] = rank }
+  for list in queues.lists {
+    for at, ahead in list {
+      for behind in list[at + 1..] {
+        if ranks[behind] < ranks[ahead] { found.push((ahead, behind)) }
+      }
+    }
+  }
+
+  found
+}
