@@ -37,6 +37,36 @@ pub spec fn Queues.stands_at(self, applicant: Int, spot: Spot) -> Bool {
     and @lists[spot.building][spot.at] == applicant
 }
 
+// Whether `ahead` stands in front of `behind` in some building's queue.
+pub spec fn Queues.is_ahead(self, ahead: Int, behind: Int) -> Bool {
+  any list in @lists {
+    any j in 0..list.size {
+      list[j] == behind and any i in 0..j { list[i] == ahead }
+    }
+  }
+}
+
+pub spec data Chain { people: List<Int> }
+
+// Whether the chain runs from `first` to `last`, with each of its people ahead of the next.
+pub spec fn Queues.is_chain(self, chain: Chain, first: Int, last: Int) -> Bool {
+  people = chain.people
+  people.size > 0
+    and people[0] == first
+    and people[people.size - 1] == last
+    and every i in 1..people.size { @is_ahead(people[i - 1], people[i]) }
+}
+
+pub spec fn Queues.leads_to(self, first: Int, last: Int) -> Bool {
+  any chain: Chain { @is_chain(chain, first, last) }
+}
+
+// Two applicants are caught in the same contradiction if the queues put each before the other,
+// directly or through other people.
+pub spec fn Queues.in_same_contradiction(self, a: Int, b: Int) -> Bool {
+  @leads_to(a, b) and @leads_to(b, a)
+}
+
 test "an applicant has a spot in each list that they're on" {
   spots = Queues { applicant_count: 3, lists: [[1, 0], [0]] }.spots()
   expect spots[0] == [Spot { building: 0, at: 1 }, Spot { building: 1, at: 0 }]

@@ -53,3 +53,24 @@ pub fn reversals(queues: Queues, order: [Applicant]) -> List<(Applicant, Applica
 
   found
 }
+
+// For each two applicants, whether a chain of people who are ahead of each other joins them.
+pub fn chain_table(queues: Queues) -> List<List<Bool>> {
+  count = queues.applicant_count
+  var leads = List.filled_by(count, a => List.filled_by(count, b => a == b))
+  for list in queues.lists {
+    for at, ahead in list {
+      for behind in list[at..] { leads[ahead][behind] = true }
+    }
+  }
+
+  for middle in 0..count {
+    for a in 0..count {
+      for b in 0..count {
+        if leads[a][middle] and leads[middle][b] { leads[a][b] = true }
+      }
+    }
+  }
+
+  leads
+}
