@@ -1,0 +1,37 @@
+import ./samples { all_orders, everyone, random_queues, reversals }
+
+// The number of reversals, and then of juniors who are before a senior in the same queue.
+fn score(queues: Queues, order: [Applicant]) -> (Int, Int) {
+  by_seniority = Queues { ..queues, lists: queues.lists.map(list => list.sorted()) }
+  (reversals(queues, order).size, reversals(by_seniority, order).size)
+}
+
+test "when two lists disagree, the senior goes first" {
+  expect settle(Queues { applicant_count: 2, lists: [[1, 0], [0, 1]] }) == [0, 1]
+}
+
+test "the senior gives way when that spares a reversal" {
+  expect settle(Queues { applicant_count: 2, lists: [[1, 0], [0, 1], [1, 0]] }) == [1, 0]
+}
+
+test "a circle of three costs one reversal, though plain seniority would make two" {
+  circle = Queues { applicant_count: 3, lists: [[0, 2], [2, 1], [1, 0]] }
+  expect reversals(circle, everyone(3)).size == 2
+  expect settle(circle) == [0, 2, 1]
+}
+
+test "a small circle gets the best of all its orders" (seed: u64) {
+  circle = random_queues(seed, 5, 6, 5)
+  orders = all_orders(everyone(5))
+  expect orders.min_by(order => score(circle, order)) == settle(circle)
+}
+
+test "a ring of any size costs one reversal" {
+  count = each(2, 12, 13, 200)
+  ring = Queues {
+    applicant_count: count,
+    lists: List.filled_by(count, at => [Applicant((at + 1) % count), Applicant(at)]),
+  }
+
+  expect reversals(ring, settle(ring)) == [(1, 0)]
+}
