@@ -46,6 +46,15 @@ pub spec fn Queues.is_ahead(self, ahead: Int, behind: Int) -> Bool {
   }
 }
 
+// Whether these ranks, one for each applicant, keep every queue as it is.
+pub spec fn Queues.is_kept_by(self, ranks: [Int]) -> Bool {
+  ranks.size == @applicant_count and every list in @lists {
+    every j in 0..list.size {
+      every i in 0..j { ranks[list[i]] < ranks[list[j]] }
+    }
+  }
+}
+
 pub spec data Chain { people: List<Int> }
 
 // Whether the chain runs from `first` to `last`, with each of its people ahead of the next.
