@@ -74,3 +74,9 @@ pub fn chain_table(queues: Queues) -> List<List<Bool>> {
 
   leads
 }
+
+// The number of reversals, and then of juniors who are before a senior in the same queue.
+pub fn score(queues: Queues, order: [Applicant]) -> (Int, Int) {
+  by_seniority = Queues { ..queues, lists: queues.lists.map(list => list.sorted()) }
+  (reversals(queues, order).size, reversals(by_seniority, order).size)
+}

@@ -1,5 +1,6 @@
 // Chooses the order within one circle. An order is better if it has fewer reversals. Between
 // equals, it's better if it has fewer cases of a junior before a senior in the same queue.
+import ./improve { improve }
 import ./merge { merge }
 import ./queues { Applicant, Queues }
 
@@ -8,7 +9,8 @@ const largest_exact_circle = 12
 
 // `circle` has just the circle's members, and the parts of the queues that they stand in.
 pub fn settle(circle: Queues) -> List<Applicant> {
-  if circle.applicant_count <= largest_exact_circle { best_order(circle) } else { merge(circle) }
+  if circle.applicant_count <= largest_exact_circle { return best_order(circle) }
+  improve(circle, merge(circle))
 }
 
 // What it costs, in one queue, to rank `first` before `second`. A `reversal_cost` above any

@@ -1,10 +1,4 @@
-import ./samples { all_orders, everyone, random_queues, reversals }
-
-// The number of reversals, and then of juniors who are before a senior in the same queue.
-fn score(queues: Queues, order: [Applicant]) -> (Int, Int) {
-  by_seniority = Queues { ..queues, lists: queues.lists.map(list => list.sorted()) }
-  (reversals(queues, order).size, reversals(by_seniority, order).size)
-}
+import ./samples { all_orders, everyone, random_queues, reversals, score }
 
 test "when two lists disagree, the senior goes first" {
   expect settle(Queues { applicant_count: 2, lists: [[1, 0], [0, 1]] }) == [0, 1]
@@ -34,4 +28,15 @@ test "a ring of any size costs one reversal" {
   }
 
   expect reversals(ring, settle(ring)) == [(1, 0)]
+}
+
+test "a large circle has no more reversals than plain seniority would give it" (seed: u64) {
+  circle = random_queues(seed, 40, 8, 20)
+  expect reversals(circle, settle(circle)).size <= reversals(circle, everyone(40)).size
+}
+
+test "in a large circle too, the senior gives way when that spares reversals" {
+  backward = everyone(30).reversed()
+  circle = Queues { applicant_count: 30, lists: [backward, everyone(30), backward] }
+  expect settle(circle) == backward
 }
