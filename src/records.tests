@@ -1,0 +1,54 @@
+const header = "building,position,member,name,joined\n"
+
+fn problems_in(text: Str) -> List<Text> {
+  var problems = List<Text>()
+  _ = read_entries(Source { name: "in", text }, edit problems)
+  problems
+}
+
+test "a Danish spreadsheet's export is read" {
+  text = "\u{feff}Member; Name ;Phone;Building;Position;Joined\r\n"
+    + "007; Ørsted, Åse ;1;Solgården;4;1.3.2019\r\n;;;;;\r\n"
+  var problems = List<Text>()
+  expect read_entries(Source { name: "in", text }, edit problems) == [
+    Entry {
+      origin: Origin { file: "in", line: 2 },
+      building: "Solgården",
+      position: 4,
+      member: 7,
+      name: "Ørsted, Åse",
+      joined: Date { year: 2019, month: 3, day: 1 },
+    },
+  ]
+  expect problems.is_empty()
+}
+
+test "a date has its year or its day first, and has to exist" {
+  expect parse_date(each("2020-02-29", "29-02-2020", "29.2.2020")) == Date.of(2020, 2, 29)
+  expect parse_date(each("2019-02-29", "02-29-2020", "01-02-20", "1/2/2020", "", "..")) is none
+}
+
+test "every bad row is reported, with its line" {
+  rows = "A,-1,1,Ann,2020-01-01\n,1,1,Ann,2020-01-01\nA,1,1,\"A\nB\",2020-01-01\nA,1,1,Ann,soon\n"
+  expect problems_in(header + rows) == [
+    `in:2: position is "-1", but has to be a number of up to 18 digits`,
+    "in:3: building is blank",
+    "in:4: name has a line break or another control character",
+    `in:6: joined is "soon", but has to be a date such as 2019-03-31 or 31-03-2019`,
+  ]
+}
+
+test "a file that isn't a list is refused" {
+  expect problems_in("building,member,name\n") == ["in: the header lacks position, joined"]
+  expect problems_in("").size == 1
+  expect problems_in(header + "A,1\n")[0].starts_with("in:2: ")
+  expect problems_in(header + "A,1,99999999999999999999,Ann,2020-01-01\n").size == 1
+}
+
+test "a pause may be open, but can't run backward" {
+  text = "member,from,to\n1,2020-01-01,\n2,2020-01-02,2020-01-01\n3,2020-01-01,2020-01-01\n"
+  var problems = List<Text>()
+  pauses = read_pauses(Source { name: "in", text }, edit problems)
+  expect pauses.map(pause => (pause.member, pause.last)) == [(1, none), (3, Date.of(2020, 1, 1))]
+  expect problems == ["in:3: the pause ends before it begins"]
+}
