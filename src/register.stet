@@ -1,0 +1,128 @@
+// Joins the entries by member number. Nothing here depends on the order of the rows or the files.
+import time { Date }
+import unicode
+import ./queues { Applicant, Queues }
+import ./records { Entry, PauseEntry, Source }
+import ./waiting { Pause }
+
+pub data Person {
+  member: Int,
+  name: Text,
+  other_names: List<Text>,  // Other names that the lists give this member number.
+  joined: Date,
+  credited_days: Int,
+  is_paused: Bool,  // On the day of the changeover.
+}
+
+// An Applicant is an index in `people`, and `buildings` names the lists in `queues`.
+pub data Register { changeover: Date, people: List<Person>, buildings: List<Text>, queues: Queues }
+
+pub data BadInput { problems: List<Text> }
+
+pub fn read(lists: [Source], pause_files: [Source], changeover: Date) -> Register {
+  var problems = List<Text>(), entries = List<Entry>(), pauses = List<PauseEntry>()
+  for source in lists { entries += records.read_entries(source, edit problems) }
+  for source in pause_files { pauses += records.read_pauses(source, edit problems) }
+
+  // The checks across rows would be misled by the rows that are missing.
+  if not problems.is_empty() { fail BadInput { problems } }
+
+  old_lists = entries
+    .group_by(entry => unicode.name_key(entry.building))
+    .entry_list()
+    .sorted_by(group => group.key)
+    .map(group => group.value.sorted_by(entry => entry.position))
+  for list in old_lists { problems += list_problems(list, changeover) }
+
+  entries_by_member = entries.group_by(entry => entry.member)
+  var pauses_by_member = Map<Int, List<Pause>>()
+  for pause in pauses {
+    if not entries_by_member.has(pause.member) {
+      problems.push("{pause.origin}: member {pause.member} isn't on any list")
+    }
+
+    days = Pause { first: pause.first.day_number(), last: pause.last.map(day => day.day_number()) }
+    pauses_by_member.get_or_insert(pause.member, []).push(days)
+  }
+
+  if not problems.is_empty() { fail BadInput { problems } }
+
+  var people = entries_by_member.map(
+    (member, own) => person(own, pauses_by_member.get(member) else [], changeover)
+  )
+  people.sort_by(one => (-one.credited_days, one.member))
+  Register {
+    changeover,
+    people,
+    buildings: old_lists.map(list => list[0].building),
+    queues: queues_of(old_lists, people),
+  }
+}
+
+// `list` is one building's entries, sorted by position.
+fn list_problems(list: [Entry], changeover: Date) -> List<Text> {
+  var problems = List<Text>(), seen_at = Map<Int, Int>()
+  for at, entry in list {
+    first = list[seen_at.get_or_insert(entry.member, at)]
+    if seen_at.get(entry.member) != at {
+      problems.push(
+        "{entry.origin}: member {entry.member} is already on the list for {entry.building}, at {first.origin}"
+      )
+    } else if at > 0 and list[at - 1].position == entry.position {
+      problems.push(
+        "{entry.origin}: position {entry.position} in {entry.building} is already taken, at {list[at - 1].origin}"
+      )
+    }
+
+    if entry.joined > changeover {
+      problems.push("{entry.origin}: joined is after the changeover on {changeover}")
+    }
+  }
+
+  problems
+}
+
+// `own` is all of one member's entries.
+fn person(own: [Entry], pauses: [Pause], changeover: Date) -> Person {
+  by_date = own.sorted_by(entry => (entry.joined, entry.name))
+  (earliest, latest) = (by_date[0], by_date[by_date.size - 1])
+
+  var spellings = Set.of([unicode.name_key(latest.name)]), other_names = List<Text>()
+  for entry in by_date {
+    if spellings.add(unicode.name_key(entry.name)) { other_names.push(entry.name) }
+  }
+
+  today = changeover.day_number()
+  Person {
+    member: latest.member,
+    name: latest.name,
+    other_names,
+    joined: earliest.joined,
+    credited_days: waiting.credited_days(earliest.joined.day_number(), today, pauses),
+    is_paused: waiting.is_paused(pauses, today),
+  }
+}
+
+// Replaces each entry with its member's index in `people`.
+fn queues_of(old_lists: [List<Entry>], people: [Person]) -> Queues {
+  // Every list keeps its members, in their order.
+  claim result.applicant_count == people.size and result.lists.size == old_lists.size
+  claim every building, list in old_lists {
+    result.lists[building].size == list.size
+      and every at, entry in list { people[result.lists[building][at]].member == entry.member }
+  }
+
+  var applicants = Map<Int, Applicant>()
+  for applicant, one in people {
+    invariant every member, index in applicants {
+      index < people.size and people[index].member == member
+    }
+
+    applicants[one.member] = applicant
+  }
+
+  lists = old_lists.map(
+    list => list.map(entry => applicants.get(entry.member) else panic("every member is a person"))
+  )
+  Queues { applicant_count: people.size, lists }
+}

@@ -1,0 +1,53 @@
+fn register_of(lines: [Text], pauses: [Text] = []) -> Register {
+  list = Source { name: "lists", text: "building,position,member,name,joined\n" + lines.join("\n") }
+  paused = Source { name: "pauses", text: "member,from,to\n" + pauses.join("\n") }
+  read([list], [paused], Date { year: 2027, month: 1, day: 31 })
+}
+
+fn problems_in(lines: [Text], pauses: [Text] = []) -> List<Text> {
+  _ = register_of(lines, pauses) catch e { return e.problems }
+  []
+}
+
+const rows: List<Text> = [
+  "Solgården,30,7,Ann Holm,2027-01-21",
+  "solgården,5,8,Bo,2027-01-11",
+  "Engen,1,007,Ann Lund,2027-01-01",
+  "Engen,2,6,Cai,2027-01-11",
+]
+
+test "entries are joined by member number, and wait from the earliest sign-up" {
+  register = register_of(rows)
+  expect register.people.map(one => (one.member, one.credited_days)) == [(7, 30), (6, 20), (8, 20)]
+  expect register.buildings == ["Engen", "solgården"]
+  expect register.queues.lists == [[0, 1], [2, 0]]
+}
+
+test "the newest name is used, and the others are kept" {
+  ann = register_of(rows).people[0]
+  expect ann.name == "Ann Holm" and ann.other_names == ["Ann Lund"]
+  expect register_of(["A,1,1,ÅSE,2020-01-01", "B,1,1,Åse,2021-01-01"]).people[0].other_names
+    .is_empty()
+}
+
+test "a pause lowers seniority, but keeps the member's places" {
+  register = register_of(rows, ["7,2027-01-16,", "6,2027-01-30,2027-01-30"])
+  expect register.people.map(one => (one.member, one.credited_days, one.is_paused))
+    == [(8, 20, false), (6, 19, false), (7, 15, true)]
+  expect register.queues.lists == [[2, 1], [0, 2]]
+}
+
+test "the order of the rows doesn't matter" {
+  expect register_of(rows.reversed()) == register_of(rows)
+}
+
+test "rows that can't all be true are refused" {
+  expect problems_in(["A,1,1,Ann,2020-01-01", "A,2,1,Ann,2020-01-01"])
+    == ["lists:3: member 1 is already on the list for A, at lists:2"]
+  expect problems_in(["A,1,1,Ann,2020-01-01", "A,1,2,Bo,2020-01-01"])
+    == ["lists:3: position 1 in A is already taken, at lists:2"]
+  expect problems_in(["A,1,1,Ann,2027-02-01"])
+    == ["lists:2: joined is after the changeover on 2027-01-31"]
+  expect problems_in(["A,1,1,Ann,2027-01-31"]).is_empty()
+  expect problems_in(rows, ["9,2020-01-01,"]) == ["pauses:2: member 9 isn't on any list"]
+}
