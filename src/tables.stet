@@ -1,0 +1,76 @@
+// The CSV files of a result. Ranks, places and contradictions are numbered from 1 here.
+import csv
+import ./conversion { Conversion }
+import ./queues { Applicant }
+
+pub table Sheet | file_name: Str  | header: Str {
+  ranks         | "ranks.csv"     | "rank,member,name,credited_days,paused,contradiction"
+  choices       | "choices.csv"   | "member,building,old_place,new_place"
+  reversals     | "reversals.csv" | "building,overtaken_member,overtaken_name,by_member,by_name,contradiction"
+}
+
+// Passes the file to `add` in pieces, since there can be millions of reversals.
+pub fn write<E>(
+  converted: Conversion,
+  sheet: Sheet,
+  separator: csv.Separator,
+  add: fn([u8]) fails E,
+) fails E {
+  var out = csv.Writer.for_people(separator)
+  out.write_row(sheet.header.split(',').map(name => "{name}"))
+  add("\u{feff}{out.take_text()}")  // Excel needs this mark to show æ, ø and å.
+
+  for applicant in converted.ranking.order {
+    match sheet {
+      :ranks => write_rank(edit out, converted, applicant)
+      :choices => write_choices(edit out, converted, applicant)
+      :reversals => write_reversals(edit out, converted, applicant)
+    }
+
+    add(out.take_text())
+  }
+}
+
+fn write_rank(edit out: csv.Writer, converted: Conversion, applicant: Applicant) {
+  person = converted.register.people[applicant]
+  out.write_row([
+    "{converted.ranking.ranks[applicant] + 1}",
+    "{person.member}",
+    person.name,
+    "{person.credited_days}",
+    if person.is_paused { "yes" } else { "no" },
+    contradiction_cell(converted, applicant),
+  ])
+}
+
+fn write_choices(edit out: csv.Writer, converted: Conversion, applicant: Applicant) {
+  for spot in converted.spots[applicant] {
+    out.write_row([
+      "{converted.register.people[applicant].member}",
+      converted.register.buildings[spot.building],
+      "{spot.at + 1}",
+      "{converted.new_place(spot) + 1}",
+    ])
+  }
+}
+
+fn write_reversals(edit out: csv.Writer, converted: Conversion, applicant: Applicant) {
+  overtaken = converted.register.people[applicant]
+  for spot in converted.spots[applicant] {
+    for other in reverse converted.overtakers_at(spot) {
+      overtaker = converted.register.people[other]
+      out.write_row([
+        converted.register.buildings[spot.building],
+        "{overtaken.member}",
+        overtaken.name,
+        "{overtaker.member}",
+        overtaker.name,
+        contradiction_cell(converted, applicant),
+      ])
+    }
+  }
+}
+
+fn contradiction_cell(converted: Conversion, applicant: Applicant) -> Text {
+  if converted.contradictions[applicant] is some(index) { "{index + 1}" } else { "" }
+}
