@@ -8,6 +8,7 @@ import time { Date }
 import ./conversion { Conversion }
 import ./records { Source }
 import ./register
+import ./statement { statement }
 import ./tables { Sheet }
 
 // Converts the buildings' waiting lists into one seniority order.
@@ -39,6 +40,11 @@ fn save(converted: Conversion, separator: csv.Separator, folder: Path) {
   file_trees.save_tree_with(folder, options, (edit tree) => {
     for sheet in Sheet.all {
       tree.add_file(sheet.file_name, add => tables.write(converted, sheet, separator, add))
+    }
+
+    tree.add_folder("statements")
+    for applicant, person in converted.register.people {
+      tree.add_file("statements/{person.member}.txt", add => add(statement(converted, applicant)))
     }
   })
 }

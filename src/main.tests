@@ -78,3 +78,43 @@ test "bad input is reported, and nothing is written" with scenarios {
     expect read_file("out/ranks.csv") is none
   })
 }
+
+test "a statement shows the places before and after, and says who overtook and why" with scenarios {
+  with_tool(() => {
+    write_file("pauses.csv", "member,from,to\n1,2027-01-16,\n")
+    expect run_command("{command} --pauses pauses.csv").exit_code == 0
+    expect read_file("out/statements/1.txt") == """
+      Waiting list statement, 2027-01-31
+      Ann, member 1
+
+      Your new rank: 4 of 5
+      Credited waiting time: 15 days since 2027-01-01, not counting 15 days on pause
+      Your membership is paused.
+
+      Your buildings
+        Engen: place 2 before, place 3 now, of 3
+          Member 2 was behind you, and is now ahead.
+        Solgården: place 2 before, place 2 now, of 3
+
+      You have been overtaken because the old lists disagreed about the order of 3 applicants,
+      including you (contradiction 1). No single order could keep all their places, so it was
+      settled by credited waiting time and by keeping the number of reversals down.
+
+      """
+    expect read_file("out/statements/2.txt") == """
+      Waiting list statement, 2027-01-31
+      Bo, member 2
+
+      Your new rank: 2 of 5
+      Credited waiting time: 25 days since 2027-01-06
+
+      Your buildings
+        Engen: place 3 before, place 2 now, of 3
+          You have moved ahead of 1 applicant.
+        Havnen: place 1 before, place 1 now, of 2
+
+      Nobody has overtaken you.
+
+      """
+  })
+}
