@@ -9,6 +9,7 @@ import ./conversion { Conversion }
 import ./records { Source }
 import ./register
 import ./statement { statement }
+import ./summary
 import ./tables { Sheet }
 
 // Converts the buildings' waiting lists into one seniority order.
@@ -63,6 +64,7 @@ fn main() -> u8 {
     return 1
   }
 
+  for warning in summary.warnings(input.people) { complain("warning: {warning}") }
   converted = conversion.convert(input)
 
   // A spreadsheet that wrote semicolons won't split a file at its commas.
@@ -71,5 +73,6 @@ fn main() -> u8 {
     return 3
   }
 
+  Console.print(summary.summary(converted))
   0
 }

@@ -15,6 +15,7 @@ const lists = """
   """
 
 const command = "lists.csv --date 2027-01-31 --out out"
+const header = "building,position,member,name,joined\n"
 
 fn with_tool(scene: fn()) {
   scenarios.run(main, autostart: false, files: [("lists.csv", lists)], scene)
@@ -116,5 +117,33 @@ test "a statement shows the places before and after, and says who overtook and w
       Nobody has overtaken you.
 
       """
+  })
+}
+
+test "the summary counts contradictions and reversals" with scenarios {
+  with_tool(() => {
+    expect run_command(command) == CommandResult {
+      stdout: "Ranked 5 applicants for 3 buildings.\nSettled 1 contradiction among 3 applicants.\n"
+        + "1 applicant is overtaken, in 1 reversal. See reversals.csv.\n",
+    }
+  })
+}
+
+test "two names for one member number give a warning" with scenarios {
+  with_tool(() => {
+    write_file("lists.csv", "{header}A,1,1,Ann,2020-01-01\nB,1,1,Bo,2021-01-01\n")
+    expect run_command(command) == CommandResult {
+      stdout: "Ranked 1 applicant for 2 buildings.\n"
+        + "The old lists allow a common order, so nobody is overtaken.\n",
+      stderr: "onelist: warning: member 1, Bo, is also listed as Ann\n",
+    }
+  })
+}
+
+test "lists with nobody on them give an empty result" with scenarios {
+  with_tool(() => {
+    write_file("lists.csv", header)
+    expect run_command(command).stdout.starts_with("Ranked 0 applicants for 0 buildings.")
+    expect rows_of("ranks.csv").is_empty()
   })
 }

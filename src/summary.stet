@@ -1,0 +1,30 @@
+// What the person who runs the command is told.
+import ./conversion { Conversion }
+import ./register { Person }
+
+pub fn summary(converted: Conversion) -> Text {
+  applicants = converted.register.people.size.with_noun("applicant", "applicants")
+  buildings = converted.register.buildings.size.with_noun("building", "buildings")
+  opening = "Ranked {applicants} for {buildings}."
+  circles = converted.ranking.circles
+  if circles.is_empty() {
+    return "{opening}\nThe old lists allow a common order, so nobody is overtaken."
+  }
+
+  caught = circles.sum(members => members.size)
+  reversals = converted.overtakers.sum(list => list.sum(others => others.size))
+  overtaken =
+    converted.spots.count(own => own.any(spot => not converted.overtakers_at(spot).is_empty()))
+  """
+    {opening}
+    Settled {circles.size.with_noun("contradiction", "contradictions")} among {caught.with_commas()} applicants.
+    {overtaken.with_noun("applicant is", "applicants are")} overtaken, in {reversals.with_noun("reversal", "reversals")}. See reversals.csv.
+    """
+}
+
+// Two names may be a marriage, or a mistyped number that has joined two people into one.
+pub fn warnings(people: [Person]) -> List<Text> {
+  people.filter(person => not person.other_names.is_empty()).map(person => {
+    "member {person.member}, {person.name}, is also listed as {person.other_names.join(" and as ")}"
+  })
+}
