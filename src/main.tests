@@ -1,5 +1,9 @@
 // These tests run the real main on a simulated machine.
-import server/scenarios { CommandResult, read_file, run_command, write_file }
+import random
+import server/scenarios {
+  CommandResult, check_all_or_nothing, check_concurrent, read_file, run_command, write_file,
+}
+import ./samples { everyone, random_queues }
 
 // Ann, Bo and Cai form a circle. Dea is ahead of it, and Eli is behind it.
 const lists = """
@@ -145,5 +149,95 @@ test "lists with nobody on them give an empty result" with scenarios {
     write_file("lists.csv", header)
     expect run_command(command).stdout.starts_with("Ranked 0 applicants for 0 buildings.")
     expect rows_of("ranks.csv").is_empty()
+  })
+}
+
+test "an earlier result is never written over" with scenarios {
+  with_tool(() => {
+    expect run_command(command).exit_code == 0
+    before = rows_of("ranks.csv")
+    again = run_command("lists.csv --date 2028-01-01 --out out")
+    expect again.exit_code == 3 and again.stdout == "" and again.stderr.contains("exists")
+    expect rows_of("ranks.csv") == before
+  })
+}
+
+test "whatever fails, the result is whole or missing" with scenarios {
+  with_tool(() => check_all_or_nothing(command))
+}
+
+test "of two runs at once into one folder, only one writes" with scenarios {
+  with_tool(() => check_concurrent(command, "lists.csv --date 2028-01-01 --out out", busy: [
+    "in progress",
+  ]))
+}
+
+test "damaged input is converted or refused, and never crashes the program" (
+  position: u16,
+  new_byte: u8?,
+) with scenarios {
+  var input = copy lists.bytes
+  index = Int(position) % input.size
+  if new_byte is some(byte) { input[index] = byte } else { input.truncate(index) }
+  with_tool(() => {
+    write_file("lists.csv", input)
+    outcome = run_command(command)
+    expect outcome.exit_code <= 2
+    expect (outcome.exit_code == 0) == (read_file("out/ranks.csv") is not none)
+  })
+}
+
+fn rank_of(ranks: Map<Int, Int>, applicant: Int) -> Int {
+  ranks.get(applicant) else panic("no rank")
+}
+
+test "the files agree with the old lists and with each other" (seed: u64) with scenarios {
+  // Applicant n is member n + 100. Positions have gaps, and the rows are out of order.
+  queues = random_queues(seed, 20, 5, 12)
+  var rng = random.new(seed), rows = List<Text>()
+  for building, list in queues.lists {
+    for at, applicant in list {
+      rows.push("B{building},{at * 10},{applicant + 100},N{applicant},{2000 + rng.below(9)}-01-01")
+    }
+  }
+
+  rng.shuffle(edit rows)
+  with_tool(() => {
+    write_file("lists.csv", header + rows.join("\n"))
+    expect run_command(command).exit_code == 0
+
+    var ranks = Map<Int, Int>()
+    for at, row in rows_of("ranks.csv") {
+      cells = row.split(',').list()
+      applicant = (cells[1].to_int() else panic("a member number")) - 100
+      expect cells[0] == "{at + 1}" and not ranks.has(applicant)
+      ranks[applicant] = at
+    }
+
+    expect ranks.keys().sorted()
+      == everyone(20).filter(one => queues.lists.any(list => list.has(one)))
+
+    var choices = List<Text>(), reversals = List<Text>()
+    for building, list in queues.lists {
+      for at, one in list {
+        ahead = list.filter(other => rank_of(ranks, other) < rank_of(ranks, one))
+        choices.push("{one + 100},B{building},{at + 1},{ahead.size + 1}")
+
+        var lines =
+          "  B{building}: place {at + 1} before, place {ahead.size + 1} now, of {list.size}\n"
+        for other in list[at..]
+            .filter(other => ahead.has(other))
+            .sorted_by(other => rank_of(ranks, other)) {
+          reversals.push("B{building},{one + 100},N{one},{other + 100},N{other}")
+          lines.add("    Member {other + 100} was behind you, and is now ahead.\n")
+        }
+
+        expect read_file("out/statements/{one + 100}.txt") is some(text) and text.contains(lines)
+      }
+    }
+
+    expect rows_of("choices.csv").sorted() == choices.sorted()
+    expect rows_of("reversals.csv").map(row => "{row.cut_last(',').0}").sorted()
+      == reversals.sorted()
   })
 }
