@@ -1,0 +1,82 @@
+#!/usr/bin/env python3
+"""Converts a large association with the built program, $PROGRAM, and checks the files it writes.
+
+To try another size: large.py APPLICANTS BUILDINGS PERCENT_LATE
+"""
+import bisect
+import collections
+import csv
+import datetime
+import os
+import random
+import subprocess
+import sys
+import time
+
+applicants, buildings, percent_late = map(int, sys.argv[1:] or (10_000, 100, 5))
+rng = random.Random(1)
+changeover = datetime.date(2027, 2, 1)
+
+
+def days_ago(days):
+    return changeover - datetime.timedelta(days)
+
+
+def rows(name):
+    with open(f"result/{name}", encoding="utf-8-sig", newline="") as file:
+        yield from csv.DictReader(file)
+
+
+# Each list is in order of sign-up. Buildings that people add later cause the contradictions.
+signups = collections.defaultdict(list)
+with open("pauses.csv", "w") as pauses:
+    print("member,from,to", file=pauses)
+    for member in range(1, applicants + 1):
+        waited = rng.randrange(1, 30 * 365)
+        for building in rng.sample(range(buildings), rng.randint(1, min(7, buildings))):
+            is_late = rng.randrange(100) < percent_late
+            signups[f"B{building}"].append((days_ago(rng.randrange(waited) if is_late else waited), member))
+        if rng.randrange(10) == 0:
+            start = rng.randrange(waited)
+            print(member, days_ago(start), days_ago(start - 365), sep=",", file=pauses)
+
+old = {}
+with open("lists.csv", "w") as lists:
+    print("building,position,member,name,joined", file=lists)
+    for building, entries in signups.items():
+        for position, (joined, member) in enumerate(sorted(entries), 1):
+            old[building, member] = position
+            print(building, position, member, f"Name {member}", joined, sep=",", file=lists)
+
+started = time.monotonic()
+arguments = f"lists.csv --pauses pauses.csv --date {changeover} --out result".split()
+subprocess.run([os.environ["PROGRAM"], *arguments], check=True)
+print(f"It took {time.monotonic() - started:.1f} s.", flush=True)
+
+ranked = list(rows("ranks.csv"))
+assert [int(row["rank"]) for row in ranked] == list(range(1, applicants + 1))
+rank = {int(row["member"]): int(row["rank"]) for row in ranked}
+contradiction = {int(row["member"]): row["contradiction"] for row in ranked}
+assert sorted(rank) == list(range(1, applicants + 1))
+assert set(os.listdir("result/statements")) == {f"{member}.txt" for member in rank}
+
+chosen = [((row["building"], int(row["member"])), int(row["old_place"])) for row in rows("choices.csv")]
+assert sorted(chosen) == sorted(old.items())
+
+# The listed reversals are real and distinct, and there are as many as the ranks imply.
+listed, previous = 0, ()
+for row in rows("reversals.csv"):
+    building, overtaken, by = row["building"], int(row["overtaken_member"]), int(row["by_member"])
+    assert old[building, overtaken] < old[building, by] and rank[by] < rank[overtaken]
+    assert contradiction[overtaken] == contradiction[by] == row["contradiction"] != ""
+    key = (rank[overtaken], building, rank[by])
+    assert key > previous
+    listed, previous = listed + 1, key
+
+implied = 0
+for entries in signups.values():
+    ahead = []
+    for _, member in sorted(entries):
+        implied += len(ahead) - bisect.bisect(ahead, rank[member])
+        bisect.insort(ahead, rank[member])
+assert listed == implied
