@@ -16,6 +16,20 @@ pub data Conversion {
 }
 
 pub fn convert(take input: Register) -> Conversion {
+  // The reports get the register as it was, and the ranks and spots that belong to it.
+  claim identical(result.register, old input)
+  claim result.ranking == ranking.rank(result.register.queues)
+  claim result.spots == result.register.queues.spots()
+
+  // A new place is the number of people in that building who have an earlier rank.
+  claim result.new_places.size == result.register.queues.lists.size
+  claim every building, list in result.register.queues.lists {
+    result.new_places[building].size == list.size and every at, applicant in list {
+      result.new_places[building][at]
+        == list.count(other => result.ranking.ranks[other] < result.ranking.ranks[applicant])
+    }
+  }
+
   // In every building, the overtakers that are recorded are the ones that the final ranks give.
   claim result.overtakers.size == result.register.queues.lists.size
   claim every building, list in result.register.queues.lists {
