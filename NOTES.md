@@ -17,3 +17,22 @@
 5. Every time that I'm overtaken is listed, and nothing is listed that didn't happen.
 6. I'm credited with every day that I waited and wasn't paused, and with no other.
 7. A run leaves a whole result or none, and never writes over an earlier one.
+
+## Other rules
+- A member number is digits, and leading zeros don't count: 007 and 7 are one member, written as 7.
+- Equal credited time is decided by the lower member number. The order of rows and files never
+  changes a rank.
+- A reversal is one pair in one building, so a pair that's reversed in two buildings counts twice.
+- Building names that differ only in case are one building, spelled as in its front row.
+- Positions may have gaps. The result counts places from 1 without them.
+- These are refused: a member twice on one list, a position that's used twice, a sign-up after the
+  changeover, a pause that ends before it begins, a pause for someone who is on no list, and a name or
+  a building that's blank or has a control character.
+- A member number with several names gets a warning, and the name from the latest sign-up.
+- Pauses may overlap, and may reach outside the wait. The day of sign-up is credited, and the day of
+  the changeover isn't.
+- A list or pauses file may have its columns in any order, and others beside them. Blank rows are
+  skipped.
+- The CSV files use the first list's separator and begin with a byte-order mark. A cell that a
+  spreadsheet would run as a formula gets a ' in front.
+- The result holds personal data, so only the user who ran the command can read it.
