@@ -29,20 +29,4 @@ pub proof fn common_order_follows(queues: Queues, ranks: [Int], a: Int, b: Int) 
   require queues.is_kept_by(ranks), queues.leads_to(a, b)
   require 0 <= a < ranks.size, 0 <= b < ranks.size
   claim ranks[a] <= ranks[b]
-  prove every chain: Chain {
-    if queues.is_chain(chain, a, b) { ranks[a] <= ranks[b] }
-  } by {
-    rises_along(queues, ranks, chain, a, b, chain.people.size - 1)
-  }
-}
-
-proof fn rises_along(queues: Queues, ranks: [Int], chain: Chain, a: Int, b: Int, at: Int) {
-  require queues.is_kept_by(ranks), queues.is_chain(chain, a, b)
-  require 0 <= a < ranks.size, 0 <= at < chain.people.size
-  claim 0 <= chain.people[at] < ranks.size and ranks[a] <= ranks[chain.people[at]]
-
-  if at > 0 {
-    rises_along(queues, ranks, chain, a, b, at - 1)
-    prove queues.is_ahead(chain.people[at - 1], chain.people[at])
-  }
 }

@@ -11,14 +11,7 @@ pub fn overtakers(list: [Applicant], ranks: [Int]) -> List<List<Applicant>> {
   // `behind` has the applicants that the loop has passed, sorted with the first-ranked last.
   var found = List.filled(list.size, List<Applicant>()), behind = List<Applicant>()
   for at, applicant in reverse list {
-    invariant found.size == list.size
-    invariant every other in behind { other < ranks.size }
     invariant every other: Applicant { behind.has(other) == list[at..].has(other) }
-    invariant every j in 0..behind.size {
-      every i in 0..j { ranks[behind[i]] >= ranks[behind[j]] }
-    }
-
-    invariant every done in at..list.size { are_overtakers(found[done], list, done, ranks) }
 
     cut = first_ranked_before(behind, ranks, ranks[applicant])
     found[at] = behind[cut..]

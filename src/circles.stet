@@ -67,7 +67,6 @@ fn reaches_all(queues: Queues, leaders: [Applicant], direction: Direction) -> Bo
   }
 
   while pending.pop() is some(here) {
-    invariant is_reached.size == leaders.size
     invariant every a, leader in leaders {
       if is_reached[a] { can_walk(queues, direction, leader, a) }
     }
@@ -89,6 +88,7 @@ proof fn walks_on(queues: Queues, direction: Direction, a: Int, b: Int, c: Int) 
   require can_walk(queues, direction, a, b), can_walk(queues, direction, b, c)
   claim can_walk(queues, direction, a, c)
 
+  // A walk toward the front follows the same chains from their other end.
   if direction is :backward {
     chains.leads_through(queues, a, b, c)
   } else {

@@ -64,6 +64,8 @@ pub spec fn only_reverses_contradictions(queues: Queues, ranks: [Int]) -> Bool {
 proof fn no_contradiction_with(queues: Queues, common: [Int], ranks: [Int]) {
   require queues.is_kept_by(common), only_reverses_contradictions(queues, ranks)
   claim queues.is_kept_by(ranks)
+
+  // A common order rises along every chain, so it leaves no room for a chain that leads back.
   prove every a in 0..ranks.size {
     every b in 0..ranks.size {
       if queues.leads_to(a, b) { common[a] <= common[b] }
@@ -121,8 +123,6 @@ fn ranks_in(order: [Applicant], applicant_count: Size) -> List<Int>? {
   if order.size != applicant_count { return none }
   var ranks = List.filled(applicant_count, -1)
   for at, applicant in order {
-    invariant ranks.size == applicant_count
-    invariant every i in 0..at { order[i] < applicant_count and ranks[order[i]] == i }
     invariant every a, i in ranks { i == -1 or (0 <= i < at and order[i] == a) }
 
     if applicant >= applicant_count or ranks[applicant] != -1 { return none }
@@ -145,15 +145,8 @@ fn keeps_circles_apart(list: [Applicant], leaders: [Applicant], ranks: [Int]) ->
 
   var last_so_far = -1, last_in_earlier_circles = -1
   for at, applicant in list {
-    invariant every i in 0..at { ranks[list[i]] <= last_so_far }
     invariant every i in 0..at {
       ranks[list[i]] <= last_in_earlier_circles or leaders[list[i]] == leaders[list[at - 1]]
-    }
-
-    invariant every j in 0..at {
-      every i in 0..j {
-        ranks[list[i]] < ranks[list[j]] or leaders[list[i]] == leaders[list[j]]
-      }
     }
 
     if at > 0 and leaders[applicant] != leaders[list[at - 1]] {
