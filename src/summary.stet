@@ -11,14 +11,18 @@ pub fn summary(converted: Conversion) -> Text {
     return "{opening}\nThe old lists allow a common order, so nobody is overtaken."
   }
 
-  caught = circles.sum(members => members.size)
-  reversals = converted.overtakers.sum(list => list.sum(others => others.size))
-  overtaken =
-    converted.spots.count(own => own.any(spot => not converted.overtakers_at(spot).is_empty()))
+  contradictions = circles.size.with_noun("contradiction", "contradictions")
+  caught = circles.sum(members => members.size).with_commas()
+  reversals = converted.overtakers
+    .sum(list => list.sum(others => others.size))
+    .with_noun("reversal", "reversals")
+  overtaken = converted.spots
+    .count(own => own.any(spot => not converted.overtakers_at(spot).is_empty()))
+    .with_noun("applicant is", "applicants are")
   """
     {opening}
-    Settled {circles.size.with_noun("contradiction", "contradictions")} among {caught.with_commas()} applicants.
-    {overtaken.with_noun("applicant is", "applicants are")} overtaken, in {reversals.with_noun("reversal", "reversals")}. See reversals.csv.
+    Settled {contradictions} among {caught} applicants.
+    {overtaken} overtaken, in {reversals}. See reversals.csv.
     """
 }
 
