@@ -35,4 +35,6 @@
   skipped.
 - The CSV files use the first list's separator and begin with a byte-order mark. A cell that a
   spreadsheet would run as a formula gets a ' in front.
-- The result holds personal data, so only the user who ran the command can read it.
+- The result holds personal data, so only the user who ran the command can read it. An empty folder
+  that was made beforehand keeps its permissions, so others may see the names and sizes of the three
+  CSV files there, but not what they hold, or who has a statement.

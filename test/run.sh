@@ -18,6 +18,19 @@ expect_text() {
   grep -qF -- "$2" "$1" || { echo "expected '$2' in $1, but got: $(cat "$1")"; exit 1; }
 }
 
+# Checks that nobody but the owner has any access to each of the paths.
+expect_private() {
+  for path in "$@"; do
+    case $(ls -ld "$path") in
+      ????------*) ;;
+      *) echo "expected $path to be private, but got: $(ls -ld "$path")"; exit 1 ;;
+    esac
+  done
+}
+
+# A strict umask would hide a result that the program itself leaves open.
+umask 000
+
 cat > lists.csv <<END
 building,position,member,name,joined
 Engen,1,1,Ann,2020-01-01
@@ -28,6 +41,12 @@ END
 expect_exit 0 "$PROGRAM" lists.csv --date 2027-02-01 --out result
 expect_text result/ranks.csv '1,2,Bo,2953,no,1'
 expect_text result/reversals.csv 'Engen,1,Ann,2,Bo,1'
+expect_private result result/* result/statements/*
+
+# A folder that was made beforehand keeps its own permissions, but all that's in it is private.
+mkdir -m 777 open
+expect_exit 0 "$PROGRAM" lists.csv --date 2027-02-01 --out open
+expect_private open/* open/statements/*
 
 expect_exit 1 "$PROGRAM" lists.csv --date 2019-02-01 --out early
 expect_text err 'lists.csv:2: joined is after the changeover'
