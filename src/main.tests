@@ -1,9 +1,9 @@
 // These tests run the real main on a simulated machine.
-import random
 import server/scenarios {
   CommandResult, check_all_or_nothing, check_concurrent, read_file, run_command, write_file,
 }
-import ./samples { everyone, random_queues }
+import ./model { Association }
+import ./samples { clustered_queues, everyone, random_queues }
 
 // Ann, Bo and Cai form a circle. Dea is ahead of it, and Eli is behind it.
 const lists = """
@@ -187,57 +187,62 @@ test "damaged input is converted or refused, and never crashes the program" (
   })
 }
 
-fn rank_of(ranks: Map<Int, Int>, applicant: Int) -> Int {
-  ranks.get(applicant) else panic("no rank")
+test "contradictions are numbered by their most senior members, whatever their ranks"
+    with scenarios {
+  // Ann and Bo have waited longest, but stand behind Cai, Dea and Eli.
+  rows = """
+    A,1,3,Cai,2027-01-21
+    A,2,4,Dea,2027-01-22
+    A,3,5,Eli,2027-01-23
+    A,4,1,Ann,2027-01-01
+    A,5,2,Bo,2027-01-02
+    B,1,5,Eli,2027-01-23
+    B,2,3,Cai,2027-01-21
+    C,1,2,Bo,2027-01-02
+    C,2,1,Ann,2027-01-01
+    """
+  with_tool(() => {
+    write_file("lists.csv", header + rows)
+    expect run_command(command).stdout.lines()[1] == "Settled 2 contradictions among 5 applicants."
+    expect rows_of("ranks.csv") == [
+      "1,3,Cai,10,no,2", "2,4,Dea,9,no,2", "3,5,Eli,8,no,2", "4,1,Ann,30,no,1", "5,2,Bo,29,no,1",
+    ]
+    expect rows_of("reversals.csv") == ["B,5,Eli,3,Cai,2", "C,2,Bo,1,Ann,1"]
+    expect statement_of(5).contains("of 3 applicants,\nincluding you (contradiction 2)")
+    expect statement_of(2).contains("of 2 applicants,\nincluding you (contradiction 1)")
+  })
 }
 
-test "the files agree with the old lists and with each other" (seed: u64) with scenarios {
-  // Applicant n is member n + 100. Positions have gaps, and the rows are out of order.
-  queues = random_queues(seed, 20, 5, 12)
-  var rng = random.new(seed), rows = List<Text>()
-  for building, list in queues.lists {
-    for at, applicant in list {
-      rows.push("B{building},{at * 10},{applicant + 100},N{applicant},{2000 + rng.below(9)}-01-01")
-    }
+fn statement_of(member: Int) -> Text {
+  read_file("out/statements/{member}.txt") else panic("member {member} has no statement")
+}
+
+// The model doesn't search, so it takes the order from ranks.csv and works out all the rest.
+fn expect_as_modeled(association: Association) {
+  write_file("lists.csv", association.list_files[0])
+  write_file("more.csv", association.list_files[1])
+  write_file("pauses.csv", association.pause_files[0])
+  write_file("more-pauses.csv", association.pause_files[1])
+  outcome = run_command("more.csv {command} --pauses pauses.csv --pauses more-pauses.csv")
+  expect outcome.exit_code == 0
+
+  order = rows_of("ranks.csv").map(row => association.applicant_in(row))
+  expect order.sorted() == everyone(association.members.size)
+
+  expected = model.outcome(association, order)
+  expect outcome == CommandResult { stdout: expected.summary() }
+  expect rows_of("ranks.csv") == expected.rank_rows()
+  expect rows_of("choices.csv") == expected.choice_rows()
+  expect rows_of("reversals.csv") == expected.reversal_rows()
+  for applicant, member in association.members {
+    expect statement_of(member.number) == expected.statement(applicant)
   }
+}
 
-  rng.shuffle(edit rows)
-  with_tool(() => {
-    write_file("lists.csv", header + rows.join("\n"))
-    expect run_command(command).exit_code == 0
+test "all that's written agrees with a plain model" (seed: u64) with scenarios {
+  with_tool(() => expect_as_modeled(model.association(seed, random_queues(seed, 20, 5, 12))))
+}
 
-    var ranks = Map<Int, Int>()
-    for at, row in rows_of("ranks.csv") {
-      cells = row.split(',').list()
-      applicant = (cells[1].to_int() else panic("a member number")) - 100
-      expect cells[0] == "{at + 1}" and not ranks.has(applicant)
-      ranks[applicant] = at
-    }
-
-    expect ranks.keys().sorted()
-      == everyone(20).filter(one => queues.lists.any(list => list.has(one)))
-
-    var choices = List<Text>(), reversals = List<Text>()
-    for building, list in queues.lists {
-      for at, one in list {
-        ahead = list.filter(other => rank_of(ranks, other) < rank_of(ranks, one))
-        choices.push("{one + 100},B{building},{at + 1},{ahead.size + 1}")
-
-        var lines =
-          "  B{building}: place {at + 1} before, place {ahead.size + 1} now, of {list.size}\n"
-        for other in list[at..]
-            .filter(other => ahead.has(other))
-            .sorted_by(other => rank_of(ranks, other)) {
-          reversals.push("B{building},{one + 100},N{one},{other + 100},N{other}")
-          lines.add("    Member {other + 100} was behind you, and is now ahead.\n")
-        }
-
-        expect read_file("out/statements/{one + 100}.txt") is some(text) and text.contains(lines)
-      }
-    }
-
-    expect rows_of("choices.csv").sorted() == choices.sorted()
-    expect rows_of("reversals.csv").map(row => "{row.cut_last(',').0}").sorted()
-      == reversals.sorted()
-  })
+test "it agrees with the model where there are several contradictions" (seed: u64) with scenarios {
+  with_tool(() => expect_as_modeled(model.association(seed, clustered_queues(seed, 20, 5, 5))))
 }

@@ -23,6 +23,31 @@ pub fn agreeing_queues(seed: u64, applicant_count: Size, list_count: Size) -> Qu
   Queues { applicant_count, lists }
 }
 
+// Random queues that follow one hidden order, except within groups of up to `largest` neighbors in
+// it. So they usually have several contradictions, with some applicants outside them all.
+pub fn clustered_queues(
+  seed: u64,
+  applicant_count: Size,
+  list_count: Size,
+  largest: Size,
+) -> Queues {
+  var rng = random.new(seed), hidden = everyone(applicant_count), groups = List<List<Applicant>>()
+  rng.shuffle(edit hidden)
+  while not hidden.is_empty() {
+    groups.push(hidden.split_off(max(hidden.size - 1 - rng.below(largest), 0)))
+  }
+
+  var lists = List.filled(list_count, List<Applicant>())
+  for edit list in lists {
+    for edit group in groups {
+      rng.shuffle(edit group)
+      list += group.filter(_ => rng.below(2) == 0)
+    }
+  }
+
+  Queues { applicant_count, lists }
+}
+
 pub fn everyone(count: Size) -> List<Applicant> { List.filled_by(count, applicant => applicant) }
 
 // Every order of the applicants, sorted so that those which begin with seniors come first.
@@ -73,6 +98,18 @@ pub fn chain_table(queues: Queues) -> List<List<Bool>> {
   }
 
   leads
+}
+
+// Each contradiction's members, most senior first, in the order of their most senior members.
+pub fn contradictions_in(queues: Queues) -> List<List<Applicant>> {
+  leads = chain_table(queues)
+  var found = List<List<Applicant>>()
+  for a in 0..queues.applicant_count {
+    members = everyone(queues.applicant_count).filter(b => leads[a][b] and leads[b][a])
+    if members.size > 1 and members[0] == a { found.push(members) }
+  }
+
+  found
 }
 
 // The number of reversals, and then of juniors who are before a senior in the same queue.
