@@ -1,7 +1,7 @@
 // Gives each applicant one rank. The search only proposes an order, and proved checks accept it.
 import ./chains
 import ./circles
-import ./merge { merge }
+import ./merge { merge_settled }
 import ./queues { Applicant, Queues }
 import ./settle { settle }
 
@@ -26,7 +26,7 @@ pub fn rank(queues: Queues) -> Ranking {
 
   leaders = circles.find_leaders(queues)
   groups = contradictions(leaders)
-  order = merge(settled(queues, leaders, groups))
+  order = merge_settled(queues, settled(queues, leaders, groups))
 
   ranks = ranks_in(order, queues.applicant_count) else panic("an applicant has no rank, or two")
   if not queues.lists.all(list => keeps_circles_apart(list, leaders, ranks)) {

@@ -1,4 +1,7 @@
-import ./samples { agreeing_queues, all_orders, chain_table, everyone, random_queues, reversals }
+import ./samples {
+  agreeing_queues, all_orders, chain_table, clustered_queues, contradictions_in, everyone,
+  random_queues, reversals, score,
+}
 
 test "lists that allow a common order are all kept" (seed: u64) {
   queues = agreeing_queues(seed, 30, 6)
@@ -35,6 +38,72 @@ test "the most senior applicant doesn't pass a circle that they stand behind" {
 
 test "a junior isn't carried past an outsider by a senior in their circle" {
   expect rank(Queues { applicant_count: 3, lists: [[2, 0], [0, 2], [1]] }).order == [0, 1, 2]
+}
+
+test "in a large circle, a senior with nobody left ahead isn't overtaken" {
+  // The search settles this circle with 7 before 0. But 0 is free as soon as 1 has a rank.
+  queues = Queues {
+    applicant_count: 13,
+    lists: [[0, 7], [7, 10, 5, 3, 9], [4, 9, 12, 11], [11, 6, 8], [8, 2], [2, 4, 1, 0]],
+  }
+
+  expect rank(queues).order == [2, 4, 1, 0, 7, 10, 5, 3, 9, 12, 11, 6, 8]
+  expect reversals(queues, rank(queues).order) == [(8, 2)]
+}
+
+// The most senior of those who are `left` and have none of the others ahead of them in any list.
+fn first_free(lists: [List<Applicant>], left: [Applicant]) -> Applicant? {
+  waiting = Set.of(left)
+  var behind = Set<Applicant>()
+  for list in lists {
+    for at, one in list.filter(other => waiting.has(other)) {
+      if at > 0 { behind.add(one) }
+    }
+  }
+
+  left.filter(one => not behind.has(one)).min()
+}
+
+// The queues with the members of each contradiction in the best of all their orders.
+fn plainly_settled(queues: Queues) -> List<List<Applicant>> {
+  var lists = copy queues.lists
+  for members in contradictions_in(queues) {
+    inside =
+      queues.lists.map(list => list.filter_map(one => members.find(one)).map(at => Applicant(at)))
+    circle = Queues { applicant_count: members.size, lists: inside }
+    orders = all_orders(everyone(members.size))
+    best = orders.min_by(order => score(circle, order)) else panic("there is always an order")
+    for edit list in lists {
+      seats = everyone(list.size).filter(at => members.has(list[at]))
+      sitters = best.map(number => members[number]).filter(one => list.has(one))
+      for turn, seat in seats { list[seat] = sitters[turn] }
+    }
+  }
+
+  lists
+}
+
+test "with small contradictions, the ranks are those of a plain model" (seed: u64) {
+  queues = clustered_queues(seed, 20, 4, 5)
+  lists = plainly_settled(queues)
+  var order = List<Applicant>()
+  while first_free(lists, everyone(20).filter(one => not order.has(one))) is some(next) {
+    order.push(next)
+  }
+
+  expect rank(queues).order == order
+}
+
+test "with large ones too, the next rank goes to the most senior who is free" (seed: u64) {
+  // Many short lists make a loose circle, in which the search leaves the most room for a mistake.
+  queues = each(random_queues(seed, 80, 70, 4), clustered_queues(seed, 80, 3, 30))
+  ranking = rank(queues)
+  new_lists = queues.lists.map(list => list.sorted_by(one => ranking.ranks[one]))
+  for at, next in ranking.order {
+    left = ranking.order[at..]
+    expect first_free(new_lists, left) == next
+    expect (first_free(queues.lists, left) else next) >= next
+  }
 }
 
 test "the checks refuse wrong orders" {

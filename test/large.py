@@ -80,3 +80,16 @@ for entries in signups.values():
         implied += len(ahead) - bisect.bisect(ahead, rank[member])
         bisect.insort(ahead, rank[member])
 assert listed == implied
+
+# Once nobody is left ahead of an applicant, on the old lists or the new, no junior gets a rank.
+seniority = [(-int(row["credited_days"]), int(row["member"])) for row in ranked]
+old_lists = [[rank[member] - 1 for _, member in sorted(entries)] for entries in signups.values()]
+for queues in (old_lists, map(sorted, old_lists)):
+    free_from = [0] * applicants
+    for queue in queues:
+        last = -1
+        for at in queue:
+            free_from[at] = max(free_from[at], last + 1)
+            last = max(last, at)
+    for at, own in enumerate(seniority):
+        assert all(other < own for other in seniority[free_from[at]:at]), ranked[at]
