@@ -3,6 +3,7 @@ import ./chains
 import ./circles
 import ./merge { merge_settled }
 import ./queues { Applicant, Queues }
+import ./seniority
 import ./settle { settle }
 
 pub data Ranking {
@@ -23,6 +24,7 @@ pub fn rank(queues: Queues) -> Ranking {
   }
 
   claim only_reverses_contradictions(queues, result.ranks)
+  claim seniority.is_respected(queues, result.ranks)
 
   leaders = circles.find_leaders(queues)
   groups = contradictions(leaders)
@@ -31,6 +33,10 @@ pub fn rank(queues: Queues) -> Ranking {
   ranks = ranks_in(order, queues.applicant_count) else panic("an applicant has no rank, or two")
   if not queues.lists.all(list => keeps_circles_apart(list, leaders, ranks)) {
     panic("an applicant is overtaken from outside their contradiction")
+  }
+
+  if not seniority.is_followed(queues, order, ranks) {
+    panic("a junior is ranked before a senior who had nobody left ahead of them")
   }
 
   prove every a, leader in leaders {
