@@ -1,6 +1,7 @@
 // Joins the entries by member number. Nothing here depends on the order of the rows or the files.
 import time { Date }
 import unicode
+import ./faithful
 import ./queues { Applicant, Queues }
 import ./records { Entry, PauseEntry, Source }
 import ./waiting { Pause }
@@ -26,7 +27,18 @@ pub fn read(lists: [Source], pause_files: [Source], changeover: Date) -> Registe
 
   // The checks across rows would be misled by the rows that are missing.
   if not problems.is_empty() { fail BadInput { problems } }
+  join(entries, pauses, changeover)
+}
 
+fn join(entries: [Entry], pauses: [PauseEntry], changeover: Date) -> Register {
+  claim if succeeds { result.changeover == changeover }
+  claim if succeeds { faithful.are_the_members(result.people, entries) }
+  claim if succeeds { faithful.are_by_seniority(result.people) }
+  claim if succeeds {
+    every one in result.people { faithful.is_credited(one, entries, pauses, changeover) }
+  }
+
+  var problems = List<Text>()
   old_lists = entries
     .group_by(entry => unicode.name_key(entry.building))
     .entry_list()
@@ -34,23 +46,16 @@ pub fn read(lists: [Source], pause_files: [Source], changeover: Date) -> Registe
     .map(group => group.value.sorted_by(entry => entry.position))
   for list in old_lists { problems += list_problems(list, changeover) }
 
-  entries_by_member = entries.group_by(entry => entry.member)
-  var pauses_by_member = Map<Int, List<Pause>>()
+  members = Set.of(entries.map(entry => entry.member))
   for pause in pauses {
-    if not entries_by_member.has(pause.member) {
+    if not members.has(pause.member) {
       problems.push("{pause.origin}: member {pause.member} isn't on any list")
     }
-
-    days = Pause { first: pause.first.day_number(), last: pause.last.map(day => day.day_number()) }
-    pauses_by_member.get_or_insert(pause.member, []).push(days)
   }
 
   if not problems.is_empty() { fail BadInput { problems } }
 
-  var people = entries_by_member.map(
-    (member, own) => person(own, pauses_by_member.get(member) else [], changeover)
-  )
-  people.sort_by(one => (-one.credited_days, one.member))
+  people = people_of(entries, pauses, changeover)
   Register {
     changeover,
     people,
@@ -82,8 +87,38 @@ fn list_problems(list: [Entry], changeover: Date) -> List<Text> {
   problems
 }
 
-// `own` is all of one member's entries.
-fn person(own: [Entry], pauses: [Pause], changeover: Date) -> Person {
+fn people_of(entries: [Entry], pauses: [PauseEntry], changeover: Date) -> List<Person> {
+  claim faithful.are_the_members(result, entries)
+  claim faithful.are_by_seniority(result)
+  claim every one in result { faithful.is_credited(one, entries, pauses, changeover) }
+
+  pauses_by_member = pauses.group_by(pause => pause.member)
+  groups = entries.group_by(entry => entry.member).entry_list()
+  var people = List<Person>()
+  for at, group in groups {
+    invariant people.size == at and every i in 0..at { people[i].member == groups[i].key }
+    invariant every one in people { faithful.is_credited(one, entries, pauses, changeover) }
+
+    own_pauses = pauses_by_member.get(group.key) else []
+    prove group.value == entries.filter(entry => entry.member == group.key)
+    prove own_pauses == pauses.filter(pause => pause.member == group.key)
+    one = person(group.value, own_pauses, changeover)
+    proof faithful.own_rows_suffice(one, entries, pauses, changeover)
+    people.push(one)
+  }
+
+  prove faithful.are_the_members(people, entries)
+  people.sort_by(one => (-one.credited_days, one.member))
+  people
+}
+
+// `own` is all of one member's entries, and `own_pauses` is all of their pauses.
+fn person(own: [Entry], own_pauses: [PauseEntry], changeover: Date) -> Person {
+  proved require own.size > 0, every entry in own { entry.member == own[0].member }
+  proved require every pause in own_pauses { pause.member == own[0].member }
+  claim result.member == own[0].member
+  claim faithful.is_credited(result, own, own_pauses, changeover)
+
   by_date = own.sorted_by(entry => (entry.joined, entry.name))
   (earliest, latest) = (by_date[0], by_date[by_date.size - 1])
 
@@ -93,6 +128,11 @@ fn person(own: [Entry], pauses: [Pause], changeover: Date) -> Person {
   }
 
   today = changeover.day_number()
+  pauses = own_pauses.map(pause => Pause {
+    first: pause.first.day_number(),
+    last: pause.last.map(day => day.day_number()),
+  })
+
   Person {
     member: latest.member,
     name: latest.name,

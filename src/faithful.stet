@@ -1,0 +1,69 @@
+// What it means for a register to say just what the rows say. Only claims use these terms.
+import time { Date }
+import ./records { Entry, PauseEntry }
+import ./register { Person }
+
+// Each member number in the entries is one person, and there's nobody else.
+pub spec fn are_the_members(people: [Person], entries: [Entry]) -> Bool {
+  people.all_distinct(one => one.member)
+    and (every entry in entries {
+      any one in people { one.member == entry.member }
+    })
+    and (every one in people {
+      any entry in entries { one.member == entry.member }
+    })
+}
+
+// Longer credited time comes first, and then the lower member number.
+pub spec fn are_by_seniority(people: [Person]) -> Bool {
+  every j in 0..people.size {
+    every i in 0..j {
+      people[i].credited_days > people[j].credited_days
+        or (people[i].credited_days == people[j].credited_days
+          and people[i].member < people[j].member)
+    }
+  }
+}
+
+// The person waits from their earliest sign-up, on every day that none of their own pauses covers.
+pub spec fn is_credited(
+  one: Person,
+  entries: [Entry],
+  pauses: [PauseEntry],
+  changeover: Date,
+) -> Bool {
+  (any entry in entries { entry.member == one.member and entry.joined == one.joined })
+    and (every entry in entries {
+      if entry.member == one.member { one.joined <= entry.joined }
+    })
+    and one.credited_days == range_list(one.joined.day_number(), changeover.day_number())
+      .count(day => not is_on_pause(one.member, pauses, day))
+    and one.is_paused == is_on_pause(one.member, pauses, changeover.day_number())
+}
+
+pub spec fn is_on_pause(member: Int, pauses: [PauseEntry], day: Int) -> Bool {
+  any pause in pauses {
+    pause.member == member
+      and pause.first.day_number() <= day
+      and if pause.last is some(last) { day <= last.day_number() }
+  }
+}
+
+// Other members' rows have no say in a person's credit.
+pub proof fn own_rows_suffice(
+  one: Person,
+  entries: [Entry],
+  pauses: [PauseEntry],
+  changeover: Date,
+) {
+  spec own_entries = entries.filter(entry => entry.member == one.member)
+  spec own_pauses = pauses.filter(pause => pause.member == one.member)
+
+  require is_credited(one, own_entries, own_pauses, changeover)
+
+  claim is_credited(one, entries, pauses, changeover)
+
+  prove every day: Int {
+    is_on_pause(one.member, own_pauses, day) == is_on_pause(one.member, pauses, day)
+  }
+}
