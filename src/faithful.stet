@@ -1,5 +1,7 @@
 // What it means for a register to say just what the rows say. Only claims use these terms.
 import time { Date }
+import unicode
+import ./queues { Applicant }
 import ./records { Entry, PauseEntry }
 import ./register { Person }
 
@@ -47,6 +49,57 @@ pub spec fn is_on_pause(member: Int, pauses: [PauseEntry], day: Int) -> Bool {
       and pause.first.day_number() <= day
       and if pause.last is some(last) { day <= last.day_number() }
   }
+}
+
+// Each building in the entries has one queue, and there are no other queues.
+pub spec fn are_the_buildings(buildings: [Text], entries: [Entry]) -> Bool {
+  buildings.all_distinct(name => unicode.name_key(name))
+    and (every entry in entries {
+      any name in buildings { is_for(entry, name) }
+    })
+    and (every name in buildings {
+      any entry in entries { entry.building == name }
+    })
+}
+
+pub spec fn is_for(entry: Entry, building: Str) -> Bool {
+  unicode.name_key(entry.building) == unicode.name_key(building)
+}
+
+// The queue has the members that the building's entries name, once each, in the order of their
+// positions.
+pub spec fn is_the_queue(
+  list: [Applicant],
+  building: Str,
+  people: [Person],
+  entries: [Entry],
+) -> Bool {
+  (every one in list { one < people.size })
+    and list.all_distinct(one => one)
+    and (every entry in entries {
+      if is_for(entry, building) {
+        any one in list { people[one].member == entry.member }
+      }
+    })
+    and (every one in list {
+      any entry in entries { is_entry_of(entry, people[one], building) }
+    })
+    and every j in 0..list.size {
+      every i in 0..j {
+        every front in entries {
+          every back in entries {
+            if is_entry_of(front, people[list[i]], building)
+                and is_entry_of(back, people[list[j]], building) {
+              front.position < back.position
+            }
+          }
+        }
+      }
+    }
+}
+
+pub spec fn is_entry_of(entry: Entry, one: Person, building: Str) -> Bool {
+  entry.member == one.member and is_for(entry, building)
 }
 
 // Other members' rows have no say in a person's credit.

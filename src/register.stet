@@ -38,13 +38,22 @@ fn join(entries: [Entry], pauses: [PauseEntry], changeover: Date) -> Register {
     every one in result.people { faithful.is_credited(one, entries, pauses, changeover) }
   }
 
+  claim if succeeds { faithful.are_the_buildings(result.buildings, entries) }
+  claim if succeeds {
+    result.queues.applicant_count == result.people.size
+      and result.queues.lists.size == result.buildings.size
+      and every building, list in result.queues.lists {
+        faithful.is_the_queue(list, result.buildings[building], result.people, entries)
+      }
+  }
+
   var problems = List<Text>()
-  old_lists = entries
-    .group_by(entry => unicode.name_key(entry.building))
-    .entry_list()
-    .sorted_by(group => group.key)
-    .map(group => group.value.sorted_by(entry => entry.position))
-  for list in old_lists { problems += list_problems(list, changeover) }
+  old_lists = lists_of(entries)
+  for at, list in old_lists {
+    invariant problems.is_empty() == every i in 0..at { is_sound(old_lists[i], changeover) }
+
+    problems += list_problems(list, changeover)
+  }
 
   members = Set.of(entries.map(entry => entry.member))
   for pause in pauses {
@@ -56,18 +65,114 @@ fn join(entries: [Entry], pauses: [PauseEntry], changeover: Date) -> Register {
   if not problems.is_empty() { fail BadInput { problems } }
 
   people = people_of(entries, pauses, changeover)
-  Register {
-    changeover,
-    people,
-    buildings: old_lists.map(list => list[0].building),
-    queues: queues_of(old_lists, people),
+  buildings = old_lists.map(list => list[0].building)
+  numbered = queues_of(old_lists, people)
+  prove every building, list in numbered.lists {
+    faithful.is_the_queue(list, buildings[building], people, entries)
+  } by {
+    numbering_keeps_queue(list, old_lists[building], people, entries, changeover)
   }
+
+  Register { changeover, people, buildings, queues: numbered }
+}
+
+proof fn numbering_keeps_queue(
+  list: [Applicant],
+  own: [Entry],
+  people: [Person],
+  entries: [Entry],
+  changeover: Date,
+) {
+  require is_one_list(own, entries), is_sound(own, changeover), list.size == own.size
+  require every at, one in list { one < people.size and people[one].member == own[at].member }
+  claim faithful.is_the_queue(list, own[0].building, people, entries)
+
+  prove every at, one in list {
+    every entry in entries {
+      if faithful.is_entry_of(entry, people[one], own[0].building) { entry == own[at] }
+    }
+  }
+}
+
+// Each building's entries, sorted by position.
+fn lists_of(entries: [Entry]) -> List<List<Entry>> {
+  claim every list in result { is_one_list(list, entries) }
+  claim result.all_distinct(list => unicode.name_key(list[0].building))
+  claim every entry in entries {
+    any list in result { faithful.is_for(entry, list[0].building) }
+  }
+
+  groups = entries
+    .group_by(entry => unicode.name_key(entry.building))
+    .entry_list()
+    .sorted_by(group => group.key)
+  prove groups.all_distinct(group => group.key)
+  prove every entry in entries {
+    any group in groups { group.key == unicode.name_key(entry.building) }
+  }
+
+  prove every group in groups { group.value.size > 0 }
+  prove every group in groups {
+    every entry in group.value {
+      entries.has(entry) and unicode.name_key(entry.building) == group.key
+    }
+  }
+
+  prove every group in groups {
+    every entry in entries {
+      if unicode.name_key(entry.building) == group.key { group.value.has(entry) }
+    }
+  }
+
+  lists = groups.map(group => by_position(group.value))
+  prove every at, list in lists {
+    list.size > 0 and unicode.name_key(list[0].building) == groups[at].key
+  }
+
+  lists
+}
+
+fn by_position(own: [Entry]) -> List<Entry> {
+  claim is_permutation(result, own) and is_by_position(result)
+
+  own.sorted_by(entry => entry.position)
+}
+
+// Whether the list is all of one building's entries, sorted by position.
+spec fn is_one_list(list: [Entry], entries: [Entry]) -> Bool {
+  list.size > 0
+    and is_by_position(list)
+    and (every entry in list {
+      entries.has(entry) and faithful.is_for(entry, list[0].building)
+    })
+    and (every entry in entries {
+      if faithful.is_for(entry, list[0].building) { list.has(entry) }
+    })
+}
+
+spec fn is_by_position(list: [Entry]) -> Bool {
+  every j in 0..list.size {
+    every i in 0..j { list[i].position <= list[j].position }
+  }
+}
+
+spec fn is_sound(list: [Entry], changeover: Date) -> Bool {
+  list.all_distinct(entry => entry.member)
+    and list.all_distinct(entry => entry.position)
+    and every entry in list { entry.joined <= changeover }
 }
 
 // `list` is one building's entries, sorted by position.
 fn list_problems(list: [Entry], changeover: Date) -> List<Text> {
+  proved require is_by_position(list)
+  claim result.is_empty() == is_sound(list, changeover)
+
   var problems = List<Text>(), seen_at = Map<Int, Int>()
   for at, entry in list {
+    invariant every member, i in seen_at { 0 <= i < at and list[i].member == member }
+    invariant every i in 0..at { seen_at.has(list[i].member) }
+    invariant problems.is_empty() == is_sound(list[..at], changeover)
+
     first = list[seen_at.get_or_insert(entry.member, at)]
     if seen_at.get(entry.member) != at {
       problems.push(
