@@ -5,6 +5,21 @@ import ./queues { Applicant }
 import ./records { Entry, PauseEntry }
 import ./register { Person }
 
+// Whether the rows can all be true.
+pub spec fn are_consistent(entries: [Entry], pauses: [PauseEntry], changeover: Date) -> Bool {
+  (every entry in entries { entries.count_of(entry) == 1 and entry.joined <= changeover })
+    and (every a in entries {
+      every b in entries { a == b or not clash(a, b) }
+    })
+    and (every pause in pauses {
+      any entry in entries { entry.member == pause.member }
+    })
+}
+
+spec fn clash(a: Entry, b: Entry) -> Bool {
+  is_for(a, b.building) and (a.member == b.member or a.position == b.position)
+}
+
 // Each member number in the entries is one person, and there's nobody else.
 pub spec fn are_the_members(people: [Person], entries: [Entry]) -> Bool {
   people.all_distinct(one => one.member)

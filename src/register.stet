@@ -31,6 +31,7 @@ pub fn read(lists: [Source], pause_files: [Source], changeover: Date) -> Registe
 }
 
 fn join(entries: [Entry], pauses: [PauseEntry], changeover: Date) -> Register {
+  claim succeeds == faithful.are_consistent(entries, pauses, changeover)
   claim if succeeds { result.changeover == changeover }
   claim if succeeds { faithful.are_the_members(result.people, entries) }
   claim if succeeds { faithful.are_by_seniority(result.people) }
@@ -55,13 +56,8 @@ fn join(entries: [Entry], pauses: [PauseEntry], changeover: Date) -> Register {
     problems += list_problems(list, changeover)
   }
 
-  members = Set.of(entries.map(entry => entry.member))
-  for pause in pauses {
-    if not members.has(pause.member) {
-      problems.push("{pause.origin}: member {pause.member} isn't on any list")
-    }
-  }
-
+  proof sound_lists_are_consistent(old_lists, entries, changeover)
+  problems += pause_problems(pauses, entries)
   if not problems.is_empty() { fail BadInput { problems } }
 
   people = people_of(entries, pauses, changeover)
@@ -74,6 +70,35 @@ fn join(entries: [Entry], pauses: [PauseEntry], changeover: Date) -> Register {
   }
 
   Register { changeover, people, buildings, queues: numbered }
+}
+
+proof fn sound_lists_are_consistent(lists: [List<Entry>], entries: [Entry], changeover: Date) {
+  require every list in lists { is_one_list(list, entries) }
+  require every entry in entries {
+    any list in lists { faithful.is_for(entry, list[0].building) }
+  }
+
+  claim (every list in lists { is_sound(list, changeover) })
+    == faithful.are_consistent(entries, [], changeover)
+
+  prove every list in lists {
+    list.all_distinct(entry => entry) == every entry in list { list.count_of(entry) == 1 }
+  } by {
+    distinct_counts(list)
+  }
+}
+
+proof fn distinct_counts(list: [Entry]) {
+  claim list.all_distinct(entry => entry) == every entry in list { list.count_of(entry) == 1 }
+
+  prove every j in 0..list.size {
+    every i in 0..j {
+      if list[i] == list[j] { list.count_of(list[j]) >= 2 }
+    }
+  } by {
+    prove list[..j].count_of(list[j]) >= 1 and list[j..].count_of(list[j]) >= 1
+    prove list == list[..j] + list[j..]
+  }
 }
 
 proof fn numbering_keeps_queue(
@@ -124,6 +149,10 @@ fn lists_of(entries: [Entry]) -> List<List<Entry>> {
     }
   }
 
+  prove every group in groups {
+    every entry in group.value { group.value.count_of(entry) == entries.count_of(entry) }
+  }
+
   lists = groups.map(group => by_position(group.value))
   prove every at, list in lists {
     list.size > 0 and unicode.name_key(list[0].building) == groups[at].key
@@ -142,6 +171,7 @@ fn by_position(own: [Entry]) -> List<Entry> {
 spec fn is_one_list(list: [Entry], entries: [Entry]) -> Bool {
   list.size > 0
     and is_by_position(list)
+    and (every entry in list { list.count_of(entry) == entries.count_of(entry) })
     and (every entry in list {
       entries.has(entry) and faithful.is_for(entry, list[0].building)
     })
@@ -190,6 +220,17 @@ fn list_problems(list: [Entry], changeover: Date) -> List<Text> {
   }
 
   problems
+}
+
+fn pause_problems(pauses: [PauseEntry], entries: [Entry]) -> List<Text> {
+  claim result.is_empty() == every pause in pauses {
+    any entry in entries { entry.member == pause.member }
+  }
+
+  members = Set.of(entries.map(entry => entry.member))
+  pauses
+    .filter(pause => not members.has(pause.member))
+    .map(pause => "{pause.origin}: member {pause.member} isn't on any list")
 }
 
 fn people_of(entries: [Entry], pauses: [PauseEntry], changeover: Date) -> List<Person> {
