@@ -3,7 +3,7 @@ import time { Date }
 import unicode
 import ./queues { Applicant }
 import ./records { Entry, PauseEntry }
-import ./register { Person }
+import ./register { Person, Register }
 
 // Whether the rows can all be true.
 pub spec fn are_consistent(entries: [Entry], pauses: [PauseEntry], changeover: Date) -> Bool {
@@ -18,6 +18,23 @@ pub spec fn are_consistent(entries: [Entry], pauses: [PauseEntry], changeover: D
 
 spec fn clash(a: Entry, b: Entry) -> Bool {
   is_for(a, b.building) and (a.member == b.member or a.position == b.position)
+}
+
+pub spec fn is_the_register(
+  register: Register,
+  entries: [Entry],
+  pauses: [PauseEntry],
+  changeover: Date,
+) -> Bool {
+  (people, buildings, lists) = (register.people, register.buildings, register.queues.lists)
+  register.changeover == changeover
+    and are_the_members(people, entries)
+    and are_by_seniority(people)
+    and (every one in people { is_credited(one, entries, pauses, changeover) })
+    and are_the_buildings(buildings, entries)
+    and register.queues.applicant_count == people.size
+    and lists.size == buildings.size
+    and every building, list in lists { is_the_queue(list, buildings[building], people, entries) }
 }
 
 // Each member number in the entries is one person, and there's nobody else.
@@ -115,23 +132,4 @@ pub spec fn is_the_queue(
 
 pub spec fn is_entry_of(entry: Entry, one: Person, building: Str) -> Bool {
   entry.member == one.member and is_for(entry, building)
-}
-
-// Other members' rows have no say in a person's credit.
-pub proof fn own_rows_suffice(
-  one: Person,
-  entries: [Entry],
-  pauses: [PauseEntry],
-  changeover: Date,
-) {
-  spec own_entries = entries.filter(entry => entry.member == one.member)
-  spec own_pauses = pauses.filter(pause => pause.member == one.member)
-
-  require is_credited(one, own_entries, own_pauses, changeover)
-
-  claim is_credited(one, entries, pauses, changeover)
-
-  prove every day: Int {
-    is_on_pause(one.member, own_pauses, day) == is_on_pause(one.member, pauses, day)
-  }
 }

@@ -24,7 +24,17 @@ pub data Entry {
 
 pub data PauseEntry { origin: Origin, member: Int, first: Date, last: Date? }
 
-pub fn read_entries(source: Source, edit problems: List<Text>) -> List<Entry> {
+// The rows that could be read, and a line for each mistake.
+pub data Rows { entries: List<Entry>, pauses: List<PauseEntry>, problems: List<Text> }
+
+pub fn read_all(lists: [Source], pause_files: [Source]) -> Rows {
+  var problems = List<Text>(), entries = List<Entry>(), pauses = List<PauseEntry>()
+  for source in lists { entries += read_entries(source, edit problems) }
+  for source in pause_files { pauses += read_pauses(source, edit problems) }
+  Rows { entries, pauses, problems }
+}
+
+fn read_entries(source: Source, edit problems: List<Text>) -> List<Entry> {
   columns: List<Text> = ["building", "position", "member", "name", "joined"]
   read_rows(source, columns, edit problems, (origin, row) => Entry {
     origin,
@@ -36,7 +46,7 @@ pub fn read_entries(source: Source, edit problems: List<Text>) -> List<Entry> {
   })
 }
 
-pub fn read_pauses(source: Source, edit problems: List<Text>) -> List<PauseEntry> {
+fn read_pauses(source: Source, edit problems: List<Text>) -> List<PauseEntry> {
   read_rows(source, ["member", "from", "to"], edit problems, (origin, row) => {
     member = number(row, "member")
     first = date(row, "from")

@@ -1,4 +1,6 @@
 // Joins the entries by member number. Nothing here depends on the order of the rows or the files.
+part register_lemmas
+
 import time { Date }
 import unicode
 import ./faithful
@@ -21,31 +23,27 @@ pub data Register { changeover: Date, people: List<Person>, buildings: List<Text
 pub data BadInput { problems: List<Text> }
 
 pub fn read(lists: [Source], pause_files: [Source], changeover: Date) -> Register {
-  var problems = List<Text>(), entries = List<Entry>(), pauses = List<PauseEntry>()
-  for source in lists { entries += records.read_entries(source, edit problems) }
-  for source in pause_files { pauses += records.read_pauses(source, edit problems) }
+  claim if records.read_all(lists, pause_files) returns given {
+    succeeds
+      == (given.problems.is_empty()
+        and faithful.are_consistent(given.entries, given.pauses, changeover))
+  }
+
+  claim if succeeds and records.read_all(lists, pause_files) returns given {
+    faithful.is_the_register(result, given.entries, given.pauses, changeover)
+  }
+
+  found = records.read_all(lists, pause_files)
 
   // The checks across rows would be misled by the rows that are missing.
-  if not problems.is_empty() { fail BadInput { problems } }
-  join(entries, pauses, changeover)
+  if not found.problems.is_empty() { fail BadInput { problems: found.problems } }
+  join(found.entries, found.pauses, changeover)
 }
 
 fn join(entries: [Entry], pauses: [PauseEntry], changeover: Date) -> Register {
   claim succeeds == faithful.are_consistent(entries, pauses, changeover)
-  claim if succeeds { result.changeover == changeover }
-  claim if succeeds { faithful.are_the_members(result.people, entries) }
-  claim if succeeds { faithful.are_by_seniority(result.people) }
   claim if succeeds {
-    every one in result.people { faithful.is_credited(one, entries, pauses, changeover) }
-  }
-
-  claim if succeeds { faithful.are_the_buildings(result.buildings, entries) }
-  claim if succeeds {
-    result.queues.applicant_count == result.people.size
-      and result.queues.lists.size == result.buildings.size
-      and every building, list in result.queues.lists {
-        faithful.is_the_queue(list, result.buildings[building], result.people, entries)
-      }
+    faithful.is_the_register(result, entries, pauses, changeover)
   }
 
   var problems = List<Text>()
@@ -70,53 +68,6 @@ fn join(entries: [Entry], pauses: [PauseEntry], changeover: Date) -> Register {
   }
 
   Register { changeover, people, buildings, queues: numbered }
-}
-
-proof fn sound_lists_are_consistent(lists: [List<Entry>], entries: [Entry], changeover: Date) {
-  require every list in lists { is_one_list(list, entries) }
-  require every entry in entries {
-    any list in lists { faithful.is_for(entry, list[0].building) }
-  }
-
-  claim (every list in lists { is_sound(list, changeover) })
-    == faithful.are_consistent(entries, [], changeover)
-
-  prove every list in lists {
-    list.all_distinct(entry => entry) == every entry in list { list.count_of(entry) == 1 }
-  } by {
-    distinct_counts(list)
-  }
-}
-
-proof fn distinct_counts(list: [Entry]) {
-  claim list.all_distinct(entry => entry) == every entry in list { list.count_of(entry) == 1 }
-
-  prove every j in 0..list.size {
-    every i in 0..j {
-      if list[i] == list[j] { list.count_of(list[j]) >= 2 }
-    }
-  } by {
-    prove list[..j].count_of(list[j]) >= 1 and list[j..].count_of(list[j]) >= 1
-    prove list == list[..j] + list[j..]
-  }
-}
-
-proof fn numbering_keeps_queue(
-  list: [Applicant],
-  own: [Entry],
-  people: [Person],
-  entries: [Entry],
-  changeover: Date,
-) {
-  require is_one_list(own, entries), is_sound(own, changeover), list.size == own.size
-  require every at, one in list { one < people.size and people[one].member == own[at].member }
-  claim faithful.is_the_queue(list, own[0].building, people, entries)
-
-  prove every at, one in list {
-    every entry in entries {
-      if faithful.is_entry_of(entry, people[one], own[0].building) { entry == own[at] }
-    }
-  }
 }
 
 // Each building's entries, sorted by position.
@@ -249,7 +200,7 @@ fn people_of(entries: [Entry], pauses: [PauseEntry], changeover: Date) -> List<P
     prove group.value == entries.filter(entry => entry.member == group.key)
     prove own_pauses == pauses.filter(pause => pause.member == group.key)
     one = person(group.value, own_pauses, changeover)
-    proof faithful.own_rows_suffice(one, entries, pauses, changeover)
+    proof own_rows_suffice(one, entries, pauses, changeover)
     people.push(one)
   }
 

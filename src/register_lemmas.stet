@@ -1,0 +1,64 @@
+// Lemmas for the proof that the register says what the rows say.
+part of register
+
+proof fn sound_lists_are_consistent(lists: [List<Entry>], entries: [Entry], changeover: Date) {
+  require every list in lists { is_one_list(list, entries) }
+  require every entry in entries {
+    any list in lists { faithful.is_for(entry, list[0].building) }
+  }
+
+  claim (every list in lists { is_sound(list, changeover) })
+    == faithful.are_consistent(entries, [], changeover)
+
+  prove every list in lists {
+    list.all_distinct(entry => entry) == every entry in list { list.count_of(entry) == 1 }
+  } by {
+    distinct_counts(list)
+  }
+}
+
+proof fn distinct_counts(list: [Entry]) {
+  claim list.all_distinct(entry => entry) == every entry in list { list.count_of(entry) == 1 }
+
+  prove every j in 0..list.size {
+    every i in 0..j {
+      if list[i] == list[j] { list.count_of(list[j]) >= 2 }
+    }
+  } by {
+    prove list[..j].count_of(list[j]) >= 1 and list[j..].count_of(list[j]) >= 1
+    prove list == list[..j] + list[j..]
+  }
+}
+
+proof fn numbering_keeps_queue(
+  list: [Applicant],
+  own: [Entry],
+  people: [Person],
+  entries: [Entry],
+  changeover: Date,
+) {
+  require is_one_list(own, entries), is_sound(own, changeover), list.size == own.size
+  require every at, one in list { one < people.size and people[one].member == own[at].member }
+  claim faithful.is_the_queue(list, own[0].building, people, entries)
+
+  prove every at, one in list {
+    every entry in entries {
+      if faithful.is_entry_of(entry, people[one], own[0].building) { entry == own[at] }
+    }
+  }
+}
+
+// Other members' rows have no say in a person's credit.
+proof fn own_rows_suffice(one: Person, entries: [Entry], pauses: [PauseEntry], changeover: Date) {
+  spec own_entries = entries.filter(entry => entry.member == one.member)
+  spec own_pauses = pauses.filter(pause => pause.member == one.member)
+
+  require faithful.is_credited(one, own_entries, own_pauses, changeover)
+
+  claim faithful.is_credited(one, entries, pauses, changeover)
+
+  prove every day: Int {
+    faithful.is_on_pause(one.member, own_pauses, day)
+      == faithful.is_on_pause(one.member, pauses, day)
+  }
+}
