@@ -8,6 +8,9 @@ import ./queues { Applicant, Queues }
 pub fn find_leaders(queues: Queues) -> List<Applicant> {
   claim result.size == queues.applicant_count
   claim every a, leader in result { queues.in_same_contradiction(a, leader) }
+  claim every a, leader in result {
+    every b, other in result { (leader == other) == queues.in_same_contradiction(a, b) }
+  }
 
   components = graph.Graph.of_lists(neighbors(queues, :backward)).strongly_connected_components()
   leaders =
@@ -18,7 +21,138 @@ pub fn find_leaders(queues: Queues) -> List<Applicant> {
     panic("a circle isn't a contradiction")
   }
 
+  // The library numbers them so that no queue leads back to one that it has left.
+  levels = components.labels
+  if not queues.lists.all(list => goes_down(list, levels)) { panic("a contradiction is split") }
+
+  prove every a in 0..levels.size {
+    every b in 0..levels.size {
+      if queues.leads_to(a, b) { levels[a] >= levels[b] }
+    }
+  } by {
+    chains.level_follows(queues, levels, a, b)
+  }
+
+  prove every a, leader in leaders {
+    every b, other in leaders {
+      if leader == other { queues.leads_to(a, b) }
+    }
+  } by {
+    chains.leads_through(queues, a, leader, b)
+  }
+
   leaders
+}
+
+fn goes_down(list: [Applicant], levels: [u32]) -> Bool {
+  require list.all(applicant => applicant < levels.size)
+  claim result == chains.never_rises(list, levels)
+
+  for at in 1..list.size {
+    invariant every j in 0..min(at, list.size) {
+      every i in 0..j { levels[list[i]] >= levels[list[j]] }
+    }
+
+    if levels[list[at]] > levels[list[at - 1]] { return false }
+  }
+
+  true
+}
+
+// The circles that have more than one member, in the order of their most senior members.
+pub fn contradictions(leaders: [Applicant]) -> List<List<Applicant>> {
+  claim are_grouped(leaders, result)
+
+  circles = followers(leaders)
+  var found = List<List<Applicant>>()
+  for applicant, leader in leaders {
+    invariant are_in_order(found)
+    invariant every members in found {
+      members[0] < applicant and members == circles[leaders[members[0]]]
+    }
+
+    invariant every a in 0..applicant {
+      if circles[leaders[a]].size > 1 {
+        any members in found { members.has(a) }
+      }
+    }
+
+    members = circles[leader]
+    prove members.has(applicant) and members[0] <= applicant and leaders[members[0]] == leader
+    if members.size > 1 and members[0] == applicant { found.push(members) }
+  }
+
+  found
+}
+
+// For each applicant, those who have them as their leader.
+fn followers(leaders: [Applicant]) -> List<List<Applicant>> {
+  claim result.size == leaders.size
+  claim every a, leader in leaders { leader < result.size and result[leader].has(a) }
+  claim every leader, members in result {
+    is_rising(members) and every a in members { a < leaders.size and leaders[a] == leader }
+  }
+
+  var found = List.filled(leaders.size, List<Applicant>())
+  for applicant, leader in leaders {
+    invariant every a in 0..applicant { leaders[a] < found.size and found[leaders[a]].has(a) }
+    invariant every one, members in found {
+      is_rising(members) and every a in members { a < applicant and leaders[a] == one }
+    }
+
+    found[leader].push(applicant)
+  }
+
+  found
+}
+
+pub spec fn are_grouped(leaders: [Applicant], groups: [List<Applicant>]) -> Bool {
+  are_in_order(groups)
+    and (every members in groups {
+      every a in members {
+        a < leaders.size
+          and every b in 0..leaders.size { members.has(b) == (leaders[a] == leaders[b]) }
+      }
+    })
+    and every a in 0..leaders.size {
+      every b in 0..leaders.size {
+        if a != b and leaders[a] == leaders[b] {
+          any members in groups { members.has(a) }
+        }
+      }
+    }
+}
+
+// Each group is one whole contradiction and nobody else, and no contradiction is left out.
+pub spec fn are_the_contradictions(queues: Queues, groups: [List<Applicant>]) -> Bool {
+  count = queues.applicant_count
+  are_in_order(groups)
+    and (every members in groups {
+      every a in members {
+        a < count and every b in 0..count { members.has(b) == queues.in_same_contradiction(a, b) }
+      }
+    })
+    and every a in 0..count {
+      every b in 0..count {
+        if a != b and queues.in_same_contradiction(a, b) {
+          any members in groups { members.has(a) }
+        }
+      }
+    }
+}
+
+// Each group has two members or more, most senior first, and the groups go by their first members.
+pub spec fn are_in_order(groups: [List<Applicant>]) -> Bool {
+  (every members in groups { members.size > 1 and is_rising(members) })
+    and every j in 0..groups.size {
+      every i in 0..j { groups[i][0] < groups[j][0] }
+    }
+}
+
+pub spec fn is_rising(members: [Applicant]) -> Bool {
+  every j in 0..members.size {
+    every i in 0..j { members[i] < members[j] }
+  }
 }
 
 // Which way to walk along a queue. Forward is toward its front.

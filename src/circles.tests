@@ -17,3 +17,8 @@ test "the check refuses a group that only leads one way" {
   expect not reaches_all(queues, [0, 0], :forward)
   expect not reaches_all(queues, [1, 1], :backward)
 }
+
+test "the check refuses a circle that's split in two" {
+  expect goes_down([0, 1, 2], [1, 1, 0])
+  expect not goes_down([2, 0], [1, 1, 0])
+}

@@ -25,9 +25,10 @@ pub fn rank(queues: Queues) -> Ranking {
 
   claim only_reverses_contradictions(queues, result.ranks)
   claim seniority.is_respected(queues, result.ranks)
+  claim circles.are_the_contradictions(queues, result.circles)
 
   leaders = circles.find_leaders(queues)
-  groups = contradictions(leaders)
+  groups = circles.contradictions(leaders)
   order = merge_settled(queues, settled(queues, leaders, groups))
 
   ranks = ranks_in(order, queues.applicant_count) else panic("an applicant has no rank, or two")
@@ -37,14 +38,6 @@ pub fn rank(queues: Queues) -> Ranking {
 
   if not seniority.is_followed(queues, order, ranks) {
     panic("a junior is ranked before a senior who had nobody left ahead of them")
-  }
-
-  prove every a, leader in leaders {
-    every b, other in leaders {
-      if leader == other { queues.leads_to(a, b) }
-    }
-  } by {
-    chains.leads_through(queues, a, leader, b)
   }
 
   Ranking { order, ranks, circles: groups }
@@ -79,13 +72,6 @@ proof fn no_contradiction_with(queues: Queues, common: [Int], ranks: [Int]) {
   } by {
     chains.common_order_follows(queues, common, a, b)
   }
-}
-
-// The circles that have more than one member, in the order of their most senior members.
-fn contradictions(leaders: [Applicant]) -> List<List<Applicant>> {
-  var by_leader = Map<Applicant, List<Applicant>>()
-  for applicant, leader in leaders { by_leader.get_or_insert(leader, []).push(applicant) }
-  by_leader.values().filter(members => members.size > 1)
 }
 
 // Returns the queues with each circle's members put in that circle's settled order, so that the
