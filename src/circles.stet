@@ -155,6 +155,16 @@ pub spec fn is_rising(members: [Applicant]) -> Bool {
   }
 }
 
+// Nobody is in two contradictions.
+pub proof fn are_apart(queues: Queues, groups: [List<Applicant>], i: Int, j: Int) {
+  require are_the_contradictions(queues, groups), 0 <= i < j < groups.size
+  claim every a in groups[i] { not groups[j].has(a) }
+
+  prove every a in groups[i] {
+    if groups[j].has(a) { groups[j].has(groups[i][0]) }
+  }
+}
+
 // Which way to walk along a queue. Forward is toward its front.
 type Direction = forward | backward
 
