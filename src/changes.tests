@@ -17,6 +17,6 @@ test "each reversal is found exactly once" (seed: u64) {
     for other in others { found.push((list[at], other)) }
   }
 
-  queues = Queues { applicant_count: 15, lists: [list] }
+  queues = Queues(15, [list])
   expect found.sorted() == reversals(queues, everyone(15)).sorted()
 }

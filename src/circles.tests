@@ -12,7 +12,7 @@ test "two applicants share a leader just when each leads to the other" (seed: u6
 }
 
 test "the check refuses a group that only leads one way" {
-  queues = Queues { applicant_count: 2, lists: [[0, 1]] }
+  queues = Queues(2, [[0, 1]])
   expect reaches_all(queues, [0, 0], :backward)
   expect not reaches_all(queues, [0, 0], :forward)
   expect not reaches_all(queues, [1, 1], :backward)

@@ -18,6 +18,6 @@ test "the result is no worse than the start, and no single move betters it" (see
 }
 
 test "when reversals can't decide, seniority does" {
-  circle = Queues { applicant_count: 20, lists: [everyone(20), everyone(20).reversed()] }
+  circle = Queues(20, [everyone(20), everyone(20).reversed()])
   expect improve(circle, everyone(20).reversed()) == everyone(20)
 }

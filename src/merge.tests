@@ -1,12 +1,12 @@
 import ./samples { agreeing_queues, all_orders, everyone, random_queues, reversals }
 
 test "the queues come before seniority, and seniority decides the rest" {
-  expect merge(Queues { applicant_count: 0, lists: [] }).is_empty()
-  expect merge(Queues { applicant_count: 4, lists: [[2, 0], [1], [], [3]] }) == [1, 2, 0, 3]
+  expect merge(Queues(0, [])).is_empty()
+  expect merge(Queues(4, [[2, 0], [1], [], [3]])) == [1, 2, 0, 3]
 }
 
 test "a ring is broken at its most senior applicant" {
-  ring = Queues { applicant_count: 4, lists: [[3, 2], [2, 1], [1, 0], [0, 3]] }
+  ring = Queues(4, [[3, 2], [2, 1], [1, 0], [0, 3]])
   expect merge(ring) == [0, 3, 2, 1]
 }
 

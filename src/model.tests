@@ -52,10 +52,10 @@ pub fn association(seed: u64, drawn: Queues) -> Association {
   Association {
     list_files: two_files("building,position,member,name,joined", list_rows, edit rng),
     pause_files: two_files("member,from,to", pause_rows, edit rng),
-    queues: Queues {
-      applicant_count: members.size,
-      lists: lists.map(list => list.map(number => applicant_of(members, number))),
-    },
+    queues: Queues(
+      members.size,
+      lists.map(list => list.map(number => applicant_of(members, number))),
+    ),
     members,
   }
 }

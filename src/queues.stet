@@ -3,9 +3,20 @@
 // Applicants are numbered from 0 by seniority, so a lower number has more credited waiting time.
 pub type Applicant = Size
 
-// Each list is one building's queue, front first, and has no applicant twice.
-pub data Queues { applicant_count: Size, lists: List<List<Applicant>> }
+// Each list is one building's queue, front first.
+pub type Queues { pub readonly applicant_count: Size, pub readonly lists: List<List<Applicant>> }
   where lists.all(list => list.all(applicant => applicant < applicant_count))
+  claim every list in @lists { has_nobody_twice(list) }
+
+pub fn Queues.new(applicant_count: Size, take lists: List<List<Applicant>>) -> Queues {
+  proved require every list in lists { has_nobody_twice(list) }
+
+  Queues { applicant_count, lists }
+}
+
+pub spec fn has_nobody_twice(list: [Applicant]) -> Bool {
+  list.all_distinct(applicant => applicant)
+}
 
 // Where an applicant stands: the index of a list, and the index in that list.
 pub data Spot { building: Size, at: Size }

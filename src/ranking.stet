@@ -2,7 +2,7 @@
 import ./chains
 import ./circles
 import ./merge { merge_settled }
-import ./queues { Applicant, Queues }
+import ./queues { Applicant, Queues, has_nobody_twice }
 import ./seniority
 import ./settle { settle }
 
@@ -26,6 +26,11 @@ pub fn rank(queues: Queues) -> Ranking {
   claim only_reverses_contradictions(queues, result.ranks)
   claim seniority.is_respected(queues, result.ranks)
   claim circles.are_the_contradictions(queues, result.circles)
+
+  // No contradiction is reported just when nobody is overtaken.
+  claim result.circles.is_empty() == queues.is_kept_by(result.ranks) by {
+    circles_cost_reversals(queues, result.circles, result.ranks)
+  }
 
   leaders = circles.find_leaders(queues)
   groups = circles.contradictions(leaders)
@@ -74,38 +79,104 @@ proof fn no_contradiction_with(queues: Queues, common: [Int], ranks: [Int]) {
   }
 }
 
+proof fn circles_cost_reversals(queues: Queues, groups: [List<Applicant>], ranks: [Int]) {
+  require circles.are_the_contradictions(queues, groups),
+    only_reverses_contradictions(queues, ranks)
+  require ranks.all_distinct(rank => rank)
+  claim groups.is_empty() == queues.is_kept_by(ranks)
+
+  if not groups.is_empty() and queues.is_kept_by(ranks) {
+    chains.common_order_follows(queues, ranks, groups[0][0], groups[0][1])
+    chains.common_order_follows(queues, ranks, groups[0][1], groups[0][0])
+  }
+}
+
 // Returns the queues with each circle's members put in that circle's settled order, so that the
 // queues no longer contradict each other. In a queue, a circle's members always stand together,
 // since anyone between two of them is in the circle too.
 fn settled(queues: Queues, leaders: [Applicant], groups: [List<Applicant>]) -> Queues {
-  // An applicant's number within their circle. These keep the order of seniority.
-  var numbers = List.filled(leaders.size, Applicant(0))
+  proved require leaders.size == queues.applicant_count
+
+  stretches = stretches_by_leader(queues, leaders)
+  var turns = List.filled(leaders.size, 0)
   for members in groups {
-    for number, member in members { numbers[member] = number }
+    circle = Queues(members.size, stretches[leaders[members[0]]])
+    for turn, number in settle(circle) { turns[members[number]] = turn }
   }
 
-  var stretches = List.filled(leaders.size, List<List<Applicant>>())
+  Queues(queues.applicant_count, queues.lists.map(list => rearranged(list, leaders, turns)))
+}
+
+// For each leader, the parts of the queues in which their circle stands, by its members' numbers.
+fn stretches_by_leader(queues: Queues, leaders: [Applicant]) -> List<List<List<Applicant>>> {
+  proved require leaders.size == queues.applicant_count
+  claim every own in result {
+    every stretch in own { has_nobody_twice(stretch) }
+  }
+
+  numbers = numbers_in_circles(leaders)
+  var found = List.filled(leaders.size, List<List<Applicant>>())
   for list in queues.lists {
+    proof stretches_have_nobody_twice(list, leaders)
     for stretch in list.chunks_by(member => leaders[member]) {
       if stretch.size > 1 {
-        stretches[leaders[stretch[0]]].push(stretch.map(member => numbers[member]))
+        prove every member in stretch { leaders[member] == leaders[stretch[0]] }
+        prove has_nobody_twice(stretch)
+        numbered = stretch.map(member => numbers[member])
+        prove has_nobody_twice(numbered)
+        found[leaders[stretch[0]]].push(numbered)
       }
     }
   }
 
-  var turns = List.filled(leaders.size, 0)
-  for members in groups {
-    circle = Queues { applicant_count: members.size, lists: stretches[leaders[members[0]]] }
-    for turn, number in settle(circle) { turns[members[number]] = turn }
+  found
+}
+
+// Each applicant's number within their circle. These keep the order of seniority.
+fn numbers_in_circles(leaders: [Applicant]) -> List<Applicant> {
+  claim result.size == leaders.size
+  claim every b, leader in leaders {
+    every a in 0..b {
+      if leaders[a] == leader { result[a] < result[b] }
+    }
   }
 
-  lists = queues.lists.map(list => {
-    list
-      .chunks_by(member => leaders[member])
-      .flat_map(stretch => stretch.sorted_by(member => turns[member]))
-  })
+  var numbers = List<Applicant>(), sizes = List.filled(leaders.size, Size(0))
+  for at, leader in leaders {
+    invariant numbers.size == at
+      and every a in 0..at { leaders[a] < sizes.size and numbers[a] < sizes[leaders[a]] }
+    invariant every b in 0..at {
+      every a in 0..b {
+        if leaders[a] == leaders[b] { numbers[a] < numbers[b] }
+      }
+    }
 
-  Queues { applicant_count: queues.applicant_count, lists }
+    numbers.push(sizes[leader])
+    sizes[leader] += 1
+  }
+
+  numbers
+}
+
+// The list with each circle's stretch of it sorted by turn.
+fn rearranged(list: [Applicant], leaders: [Applicant], turns: [Int]) -> List<Applicant> {
+  claim is_permutation(result, list)
+  claim has_nobody_twice(result) == has_nobody_twice(list)
+
+  var found = List<Applicant>()
+  stretches = list.chunks_by(member => leaders[member])
+  for at, stretch in stretches {
+    invariant is_permutation(found, stretches[..at].flat_map(one => one))
+
+    found += stretch.sorted_by(member => turns[member])
+  }
+
+  found
+}
+
+proof fn stretches_have_nobody_twice(list: [Applicant], leaders: [Applicant]) {
+  require has_nobody_twice(list), every member in list { member < leaders.size }
+  claim every stretch in list.chunks_by(member => leaders[member]) { has_nobody_twice(stretch) }
 }
 
 // Returns each applicant's index in `order`, or none unless it has each applicant exactly once.

@@ -33,19 +33,16 @@ test "with few applicants, no order has fewer reversals" (seed: u64) {
 }
 
 test "the most senior applicant doesn't pass a circle that they stand behind" {
-  expect rank(Queues { applicant_count: 3, lists: [[2, 1, 0], [1, 2]] }).order == [1, 2, 0]
+  expect rank(Queues(3, [[2, 1, 0], [1, 2]])).order == [1, 2, 0]
 }
 
 test "a junior isn't carried past an outsider by a senior in their circle" {
-  expect rank(Queues { applicant_count: 3, lists: [[2, 0], [0, 2], [1]] }).order == [0, 1, 2]
+  expect rank(Queues(3, [[2, 0], [0, 2], [1]])).order == [0, 1, 2]
 }
 
 test "in a large circle, a senior with nobody left ahead isn't overtaken" {
   // The search settles this circle with 7 before 0. But 0 is free as soon as 1 has a rank.
-  queues = Queues {
-    applicant_count: 13,
-    lists: [[0, 7], [7, 10, 5, 3, 9], [4, 9, 12, 11], [11, 6, 8], [8, 2], [2, 4, 1, 0]],
-  }
+  queues = Queues(13, [[0, 7], [7, 10, 5, 3, 9], [4, 9, 12, 11], [11, 6, 8], [8, 2], [2, 4, 1, 0]])
 
   expect rank(queues).order == [2, 4, 1, 0, 7, 10, 5, 3, 9, 12, 11, 6, 8]
   expect reversals(queues, rank(queues).order) == [(8, 2)]
@@ -70,7 +67,7 @@ fn plainly_settled(queues: Queues) -> List<List<Applicant>> {
   for members in contradictions_in(queues) {
     inside =
       queues.lists.map(list => list.filter_map(one => members.find(one)).map(at => Applicant(at)))
-    circle = Queues { applicant_count: members.size, lists: inside }
+    circle = Queues(members.size, inside)
     orders = all_orders(everyone(members.size))
     best = orders.min_by(order => score(circle, order)) else panic("there is always an order")
     for edit list in lists {

@@ -242,6 +242,8 @@ fn person(own: [Entry], own_pauses: [PauseEntry], changeover: Date) -> Person {
 
 // Replaces each entry with its member's index in `people`.
 fn queues_of(old_lists: [List<Entry>], people: [Person]) -> Queues {
+  proved require every list in old_lists { list.all_distinct(entry => entry.member) }
+
   // Every list keeps its members, in their order.
   claim result.applicant_count == people.size and result.lists.size == old_lists.size
   claim every building, list in old_lists {
@@ -261,5 +263,5 @@ fn queues_of(old_lists: [List<Entry>], people: [Person]) -> Queues {
   lists = old_lists.map(
     list => list.map(entry => applicants.get(entry.member) else panic("every member is a person"))
   )
-  Queues { applicant_count: people.size, lists }
+  Queues(people.size, lists)
 }

@@ -12,7 +12,7 @@ pub fn random_queues(seed: u64, applicant_count: Size, list_count: Size, longest
     lists.push(list)
   }
 
-  Queues { applicant_count, lists }
+  Queues(applicant_count, lists)
 }
 
 // Random queues that all follow one hidden order, which has nothing to do with seniority.
@@ -20,7 +20,7 @@ pub fn agreeing_queues(seed: u64, applicant_count: Size, list_count: Size) -> Qu
   var rng = random.new(seed), hidden = everyone(applicant_count), lists = List<List<Applicant>>()
   rng.shuffle(edit hidden)
   for _ in 0..list_count { lists.push(hidden.filter(_ => rng.below(3) == 0)) }
-  Queues { applicant_count, lists }
+  Queues(applicant_count, lists)
 }
 
 // Random queues that follow one hidden order, except within groups of up to `largest` neighbors in
@@ -45,7 +45,7 @@ pub fn clustered_queues(
     }
   }
 
-  Queues { applicant_count, lists }
+  Queues(applicant_count, lists)
 }
 
 pub fn everyone(count: Size) -> List<Applicant> { List.filled_by(count, applicant => applicant) }
@@ -114,6 +114,6 @@ pub fn contradictions_in(queues: Queues) -> List<List<Applicant>> {
 
 // The number of reversals, and then of juniors who are before a senior in the same queue.
 pub fn score(queues: Queues, order: [Applicant]) -> (Int, Int) {
-  by_seniority = Queues { ..queues, lists: queues.lists.map(list => list.sorted()) }
+  by_seniority = Queues(queues.applicant_count, queues.lists.map(list => list.sorted()))
   (reversals(queues, order).size, reversals(by_seniority, order).size)
 }

@@ -1,15 +1,15 @@
 import ./samples { all_orders, everyone, random_queues, reversals, score }
 
 test "when two lists disagree, the senior goes first" {
-  expect settle(Queues { applicant_count: 2, lists: [[1, 0], [0, 1]] }) == [0, 1]
+  expect settle(Queues(2, [[1, 0], [0, 1]])) == [0, 1]
 }
 
 test "the senior gives way when that spares a reversal" {
-  expect settle(Queues { applicant_count: 2, lists: [[1, 0], [0, 1], [1, 0]] }) == [1, 0]
+  expect settle(Queues(2, [[1, 0], [0, 1], [1, 0]])) == [1, 0]
 }
 
 test "a circle of three costs one reversal, though plain seniority would make two" {
-  circle = Queues { applicant_count: 3, lists: [[0, 2], [2, 1], [1, 0]] }
+  circle = Queues(3, [[0, 2], [2, 1], [1, 0]])
   expect reversals(circle, everyone(3)).size == 2
   expect settle(circle) == [0, 2, 1]
 }
@@ -22,10 +22,7 @@ test "a small circle gets the best of all its orders" (seed: u64) {
 
 test "a ring of any size costs one reversal" {
   count = each(2, 12, 13, 200)
-  ring = Queues {
-    applicant_count: count,
-    lists: List.filled_by(count, at => [Applicant((at + 1) % count), Applicant(at)]),
-  }
+  ring = Queues(count, List.filled_by(count, at => [Applicant((at + 1) % count), Applicant(at)]))
 
   expect reversals(ring, settle(ring)) == [(1, 0)]
 }
@@ -37,6 +34,6 @@ test "a large circle has no more reversals than plain seniority would give it" (
 
 test "in a large circle too, the senior gives way when that spares reversals" {
   backward = everyone(30).reversed()
-  circle = Queues { applicant_count: 30, lists: [backward, everyone(30), backward] }
+  circle = Queues(30, [backward, everyone(30), backward])
   expect settle(circle) == backward
 }
