@@ -1,10 +1,11 @@
 // What the new ranks do to one building's queue.
-import ./queues { Applicant }
+import ./queues { Applicant, has_nobody_twice }
 
 // For each applicant in the old list, those who were behind them and are now ahead. It takes time
 // in proportion to the reversals, and not to all pairs.
 pub fn overtakers(list: [Applicant], ranks: [Int]) -> List<List<Applicant>> {
   require list.all(applicant => applicant < ranks.size)
+  proved require has_nobody_twice(list)
   claim result.size == list.size
   claim every at in 0..list.size { are_overtakers(result[at], list, at, ranks) }
 
@@ -12,20 +13,53 @@ pub fn overtakers(list: [Applicant], ranks: [Int]) -> List<List<Applicant>> {
   var found = List.filled(list.size, List<Applicant>()), behind = List<Applicant>()
   for at, applicant in reverse list {
     invariant every other: Applicant { behind.has(other) == list[at..].has(other) }
+    invariant has_nobody_twice(behind)
+    invariant is_permutation(behind, list[at..])
+    invariant found.size == list.size
+      and every i in at..list.size { are_overtakers(found[i], list, i, ranks) }
 
     cut = first_ranked_before(behind, ranks, ranks[applicant])
+    prove behind.count(other => ranks[other] < ranks[applicant]) == behind.size - cut
+    prove behind.count(other => ranks[other] < ranks[applicant]) == overtaker_count(list, at, ranks)
+    prove not behind.has(applicant)
     found[at] = behind[cut..]
+    prove are_overtakers(found[at], list, at, ranks)
     behind.insert(cut, applicant)
   }
 
   found
 }
 
-// Whether `named` has everyone who overtakes the applicant at `at`, and nobody else.
+// Whether `named` has everyone who overtakes the applicant at `at`, once each, and nobody else.
 pub spec fn are_overtakers(named: [Applicant], list: [Applicant], at: Int, ranks: [Int]) -> Bool {
-  every other: Applicant {
-    named.has(other) == (list[at + 1..].has(other) and ranks[other] < ranks[list[at]])
-  }
+  has_nobody_twice(named)
+    and named.size == overtaker_count(list, at, ranks)
+    and every other: Applicant {
+      named.has(other) == (list[at + 1..].has(other) and ranks[other] < ranks[list[at]])
+    }
+}
+
+// How many stood behind the applicant at `at`, and have an earlier rank.
+pub spec fn overtaker_count(list: [Applicant], at: Int, ranks: [Int]) -> Int {
+  list[at + 1..].count(other => ranks[other] < ranks[list[at]])
+}
+
+// How many stood ahead of the applicant at `at`, and have a later rank.
+pub spec fn passed_count(list: [Applicant], at: Int, ranks: [Int]) -> Int {
+  list[..at].count(other => ranks[other] > ranks[list[at]])
+}
+
+// Each overtaker puts the applicant one place back, and each whom they pass one place forward.
+pub proof fn places_add_up(list: [Applicant], at: Int, ranks: [Int]) {
+  require 0 <= at < list.size, has_nobody_twice(list), ranks.all_distinct(rank => rank)
+  require every applicant in list { applicant < ranks.size }
+  claim list.count(other => ranks[other] < ranks[list[at]])
+    == at + overtaker_count(list, at, ranks) - passed_count(list, at, ranks)
+
+  prove list == list[..at] + [list[at]] + list[at + 1..]
+  prove every other in list[..at] { ranks[other] != ranks[list[at]] }
+  prove list[..at].count(other => ranks[other] < ranks[list[at]]) + passed_count(list, at, ranks)
+    == at
 }
 
 fn first_ranked_before(sorted: [Applicant], ranks: [Int], rank: Int) -> Size {

@@ -21,23 +21,7 @@ pub fn convert(take input: Register) -> Conversion {
   claim identical(result.register, old input)
   claim result.ranking == ranking.rank(result.register.queues)
   claim result.spots == result.register.queues.spots()
-
-  // A new place is the number of people in that building who have an earlier rank.
-  claim result.new_places.size == result.register.queues.lists.size
-  claim every building, list in result.register.queues.lists {
-    result.new_places[building].size == list.size and every at, applicant in list {
-      result.new_places[building][at]
-        == list.count(other => result.ranking.ranks[other] < result.ranking.ranks[applicant])
-    }
-  }
-
-  // In every building, the overtakers that are recorded are the ones that the final ranks give.
-  claim result.overtakers.size == result.register.queues.lists.size
-  claim every building, list in result.register.queues.lists {
-    result.overtakers[building].size == list.size and every at in 0..list.size {
-      changes.are_overtakers(result.overtakers[building][at], list, at, result.ranking.ranks)
-    }
-  }
+  claim result.follows_ranks()
 
   // An applicant has the number of the contradiction that they're in, and none if there's none.
   claim are_numbers(result.contradictions, result.ranking.circles)
@@ -46,10 +30,7 @@ pub fn convert(take input: Register) -> Conversion {
   // A reversal is reported under a contradiction that both of its applicants are in.
   claim every building, list in result.register.queues.lists {
     every at, applicant in list {
-      every other in result.overtakers[building][at] {
-        result.contradictions[applicant] is not none
-          and result.contradictions[other] == result.contradictions[applicant]
-      }
+      have_same_number(result.contradictions, applicant, result.overtakers[building][at])
     }
   }
 
@@ -58,15 +39,17 @@ pub fn convert(take input: Register) -> Conversion {
   overtakers = input.queues.lists.map(list => changes.overtakers(list, ranked.ranks))
   prove every building, list in input.queues.lists {
     every at, applicant in list {
-      every other in overtakers[building][at] {
-        contradictions[applicant] is not none and contradictions[other] == contradictions[applicant]
-      }
+      have_same_number(contradictions, applicant, overtakers[building][at])
     }
   } by {
-    prove changes.are_overtakers(overtakers[building][at], list, at, ranked.ranks)
-    prove list[at + 1..].has(other) and ranked.ranks[other] < ranked.ranks[applicant]
-    prove input.queues.in_same_contradiction(applicant, other)
-    share_a_number(input.queues, ranked.circles, contradictions, applicant, other)
+    overtakers_share_a_number(
+      input.queues,
+      ranked,
+      contradictions,
+      building,
+      at,
+      overtakers[building][at],
+    )
   }
 
   Conversion {
@@ -77,6 +60,40 @@ pub fn convert(take input: Register) -> Conversion {
     ranking: ranked,
     register: input,
   }
+}
+
+// In every building, the new places and the overtakers are the ones that the final ranks give. A
+// new place is the number of people in that building who have an earlier rank.
+pub spec fn Conversion.follows_ranks(self) -> Bool {
+  (lists, ranks) = (@register.queues.lists, @ranking.ranks)
+  ranks.size == @register.queues.applicant_count
+    and ranks.all_distinct(rank => rank)
+    and @new_places.size == lists.size
+    and @overtakers.size == lists.size
+    and (every building, list in lists {
+      @new_places[building].size == list.size and every at, applicant in list {
+        @new_places[building][at] == list.count(other => ranks[other] < ranks[applicant])
+      }
+    })
+    and every building, list in lists {
+      @overtakers[building].size == list.size and every at in 0..list.size {
+        changes.are_overtakers(@overtakers[building][at], list, at, ranks)
+      }
+    }
+}
+
+pub spec fn have_same_number(numbers: [Int?], applicant: Applicant, others: [Applicant]) -> Bool {
+  every other in others {
+    applicant < numbers.size
+      and other < numbers.size
+      and numbers[applicant] is not none
+      and numbers[other] == numbers[applicant]
+  }
+}
+
+pub spec fn reversals_in(list: [Applicant], ranks: [Int]) -> Int {
+  if any applicant in list { applicant >= ranks.size } { return 0 }  // Queues rules this out.
+  range_list(0, list.size).sum(at => changes.overtaker_count(list, at, ranks))
 }
 
 pub spec fn are_numbers(numbers: [Int?], groups: [List<Applicant>]) -> Bool {
@@ -126,17 +143,33 @@ fn circle_numbers(queues: Queues, groups: [List<Applicant>]) -> List<Int?> {
   numbers
 }
 
-proof fn share_a_number(
+proof fn overtakers_share_a_number(
   queues: Queues,
-  groups: [List<Applicant>],
+  ranked: Ranking,
   numbers: [Int?],
-  a: Applicant,
-  b: Applicant,
+  building: Int,
+  at: Int,
+  named: [Applicant],
 ) {
-  require circles.are_the_contradictions(queues, groups), are_numbers(numbers, groups)
-  require numbers.size == queues.applicant_count, a < numbers.size, b < numbers.size
-  require a != b, queues.in_same_contradiction(a, b)
-  claim numbers[a] is not none and numbers[b] == numbers[a]
+  require circles.are_the_contradictions(queues, ranked.circles),
+    are_numbers(numbers, ranked.circles)
+  require ranking.only_reverses_contradictions(queues, ranked.ranks),
+    numbers.size == queues.applicant_count
+  require 0 <= building < queues.lists.size, 0 <= at < queues.lists[building].size
+
+  spec list = queues.lists[building]
+
+  require changes.are_overtakers(named, list, at, ranked.ranks)
+
+  claim have_same_number(numbers, list[at], named)
+
+  prove every other in named {
+    list[at + 1..].has(other) and ranked.ranks[other] < ranked.ranks[list[at]]
+  }
+
+  prove every other in named {
+    other < numbers.size and other != list[at] and queues.in_same_contradiction(list[at], other)
+  }
 }
 
 pub fn Conversion.overtakers_at(self, spot: Spot) -> [Applicant] {
@@ -144,3 +177,23 @@ pub fn Conversion.overtakers_at(self, spot: Spot) -> [Applicant] {
 }
 
 pub fn Conversion.new_place(self, spot: Spot) -> Int { @new_places[spot.building][spot.at] }
+
+// How many the applicant has moved ahead of. Each overtaker puts them one place back, so the rest
+// of the change is their own.
+pub fn Conversion.passed_at(self, spot: Spot) -> Int {
+  claim if @follows_ranks() {
+    result == changes.passed_count(@register.queues.lists[spot.building], spot.at, @ranking.ranks)
+  } by {
+    changes.places_add_up(@register.queues.lists[spot.building], spot.at, @ranking.ranks)
+  }
+
+  spot.at + @overtakers_at(spot).size - @new_place(spot)
+}
+
+pub fn Conversion.reversal_count(self) -> Int {
+  claim if @follows_ranks() {
+    result == @register.queues.lists.sum(list => reversals_in(list, @ranking.ranks))
+  }
+
+  @overtakers.sum(list => list.sum(others => others.size))
+}

@@ -36,15 +36,13 @@ fn building_lines(converted: Conversion, spot: Spot) -> Text {
   new_place = converted.new_place(spot)
   var text = "  {building}: place {spot.at + 1} before, place {new_place + 1} now, of {size}\n"
 
-  overtakers = converted.overtakers_at(spot)
-  for other in reverse overtakers {
+  for other in reverse converted.overtakers_at(spot) {
     text.add(
       "    Member {converted.register.people[other].member} was behind you, and is now ahead.\n"
     )
   }
 
-  // Each overtaker puts the applicant one place back, so the rest of the change is their own.
-  passed = spot.at + overtakers.size - new_place
+  passed = converted.passed_at(spot)
   if passed > 0 {
     text.add("    You have moved ahead of {passed.with_noun("applicant", "applicants")}.\n")
   }

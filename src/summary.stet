@@ -13,9 +13,7 @@ pub fn summary(converted: Conversion) -> Text {
 
   contradictions = circles.size.with_noun("contradiction", "contradictions")
   caught = circles.sum(members => members.size).with_commas()
-  reversals = converted.overtakers
-    .sum(list => list.sum(others => others.size))
-    .with_noun("reversal", "reversals")
+  reversals = converted.reversal_count().with_noun("reversal", "reversals")
   overtaken = converted.spots
     .count(own => own.any(spot => not converted.overtakers_at(spot).is_empty()))
     .with_noun("applicant is", "applicants are")
