@@ -34,12 +34,35 @@ pub fn Queues.spots(self) -> List<List<Spot>> {
     every spot in own { @stands_at(applicant, spot) }
   }
 
+  // No building is given twice.
+  claim every own in result { are_by_building(own) }
+
   var spots = List.filled(@applicant_count, List<Spot>())
   for building, list in @lists {
-    for at, applicant in list { spots[applicant].push(Spot { building, at }) }
+    invariant every own in spots {
+      are_by_building(own) and every spot in own { spot.building < building }
+    }
+
+    for at, applicant in list {
+      invariant every own in spots { are_by_building(own) }
+      invariant every one, own in spots {
+        every spot in own {
+          spot.building < building
+            or (spot.building == building and spot.at < at and list[spot.at] == one)
+        }
+      }
+
+      spots[applicant].push(Spot { building, at })
+    }
   }
 
   spots
+}
+
+pub spec fn are_by_building(spots: [Spot]) -> Bool {
+  every j in 0..spots.size {
+    every i in 0..j { spots[i].building < spots[j].building }
+  }
 }
 
 pub spec fn Queues.stands_at(self, applicant: Int, spot: Spot) -> Bool {
