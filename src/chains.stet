@@ -52,10 +52,7 @@ proof fn level_along(queues: Queues, levels: [u32], chain: Chain, a: Int, b: Int
   claim 0 <= chain.people[at] < levels.size and levels[a] >= levels[chain.people[at]]
   decreases at
 
-  if at > 0 {
-    level_along(queues, levels, chain, a, b, at - 1)
-    prove queues.is_ahead(chain.people[at - 1], chain.people[at])
-  }
+  if at > 0 { level_along(queues, levels, chain, a, b, at - 1) }
 }
 
 pub spec fn never_rises(list: [Applicant], levels: [u32]) -> Bool {

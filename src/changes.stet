@@ -12,18 +12,13 @@ pub fn overtakers(list: [Applicant], ranks: [Int]) -> List<List<Applicant>> {
   // `behind` has the applicants that the loop has passed, sorted with the first-ranked last.
   var found = List.filled(list.size, List<Applicant>()), behind = List<Applicant>()
   for at, applicant in reverse list {
-    invariant every other: Applicant { behind.has(other) == list[at..].has(other) }
-    invariant has_nobody_twice(behind)
     invariant is_permutation(behind, list[at..])
     invariant found.size == list.size
       and every i in at..list.size { are_overtakers(found[i], list, i, ranks) }
 
     cut = first_ranked_before(behind, ranks, ranks[applicant])
     prove behind.count(other => ranks[other] < ranks[applicant]) == behind.size - cut
-    prove behind.count(other => ranks[other] < ranks[applicant]) == overtaker_count(list, at, ranks)
-    prove not behind.has(applicant)
     found[at] = behind[cut..]
-    prove are_overtakers(found[at], list, at, ranks)
     behind.insert(cut, applicant)
   }
 
@@ -57,9 +52,6 @@ pub proof fn places_add_up(list: [Applicant], at: Int, ranks: [Int]) {
     == at + overtaker_count(list, at, ranks) - passed_count(list, at, ranks)
 
   prove list == list[..at] + [list[at]] + list[at + 1..]
-  prove every other in list[..at] { ranks[other] != ranks[list[at]] }
-  prove list[..at].count(other => ranks[other] < ranks[list[at]]) + passed_count(list, at, ranks)
-    == at
 }
 
 fn first_ranked_before(sorted: [Applicant], ranks: [Int], rank: Int) -> Size {

@@ -49,10 +49,6 @@ fn goes_down(list: [Applicant], levels: [u32]) -> Bool {
   claim result == chains.never_rises(list, levels)
 
   for at in 1..list.size {
-    invariant every j in 0..min(at, list.size) {
-      every i in 0..j { levels[list[i]] >= levels[list[j]] }
-    }
-
     if levels[list[at]] > levels[list[at - 1]] { return false }
   }
 
@@ -78,7 +74,6 @@ pub fn contradictions(leaders: [Applicant]) -> List<List<Applicant>> {
     }
 
     members = circles[leader]
-    prove members.has(applicant) and members[0] <= applicant and leaders[members[0]] == leader
     if members.size > 1 and members[0] == applicant { found.push(members) }
   }
 
@@ -95,7 +90,6 @@ fn followers(leaders: [Applicant]) -> List<List<Applicant>> {
 
   var found = List.filled(leaders.size, List<Applicant>())
   for applicant, leader in leaders {
-    invariant every a in 0..applicant { leaders[a] < found.size and found[leaders[a]].has(a) }
     invariant every one, members in found {
       is_rising(members) and every a in members { a < applicant and leaders[a] == one }
     }

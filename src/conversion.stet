@@ -117,14 +117,6 @@ fn circle_numbers(queues: Queues, groups: [List<Applicant>]) -> List<Int?> {
 
   var numbers = List<Int?>.filled(queues.applicant_count, none)
   for index, members in groups {
-    invariant every a, number in numbers {
-      if number is some(i) { 0 <= i < index and groups[i].has(a) }
-    }
-
-    invariant every i in 0..index {
-      every a in groups[i] { numbers[a] == i }
-    }
-
     for at, member in members {
       invariant every a, number in numbers {
         if number is some(i) { 0 <= i <= index and groups[i].has(a) }
@@ -162,14 +154,6 @@ proof fn overtakers_share_a_number(
   require changes.are_overtakers(named, list, at, ranked.ranks)
 
   claim have_same_number(numbers, list[at], named)
-
-  prove every other in named {
-    list[at + 1..].has(other) and ranked.ranks[other] < ranked.ranks[list[at]]
-  }
-
-  prove every other in named {
-    other < numbers.size and other != list[at] and queues.in_same_contradiction(list[at], other)
-  }
 }
 
 pub fn Conversion.overtakers_at(self, spot: Spot) -> [Applicant] {

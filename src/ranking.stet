@@ -85,6 +85,7 @@ proof fn circles_cost_reversals(queues: Queues, groups: [List<Applicant>], ranks
   require ranks.all_distinct(rank => rank)
   claim groups.is_empty() == queues.is_kept_by(ranks)
 
+  // Ranks that kept every queue would put each of two members of a circle before the other.
   if not groups.is_empty() and queues.is_kept_by(ranks) {
     chains.common_order_follows(queues, ranks, groups[0][0], groups[0][1])
     chains.common_order_follows(queues, ranks, groups[0][1], groups[0][0])

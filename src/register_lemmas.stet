@@ -24,9 +24,6 @@ proof fn distinct_counts(list: [Entry]) {
     every i in 0..j {
       if list[i] == list[j] { list.count_of(list[j]) >= 2 }
     }
-  } by {
-    prove list[..j].count_of(list[j]) >= 1 and list[j..].count_of(list[j]) >= 1
-    prove list == list[..j] + list[j..]
   }
 }
 
@@ -40,12 +37,6 @@ proof fn numbering_keeps_queue(
   require is_one_list(own, entries), is_sound(own, changeover), list.size == own.size
   require every at, one in list { one < people.size and people[one].member == own[at].member }
   claim faithful.is_the_queue(list, own[0].building, people, entries)
-
-  prove every at, one in list {
-    every entry in entries {
-      if faithful.is_entry_of(entry, people[one], own[0].building) { entry == own[at] }
-    }
-  }
 }
 
 // Other members' rows have no say in a person's credit.

@@ -58,12 +58,10 @@ fn last_juniors(order: [Applicant]) -> List<Size?> {
 
   var found = List<Size?>()
   for at, applicant in order {
-    invariant found.size == at
-    invariant every i, link in found { all_between_are_senior(order, link else -1, i) }
-
     // A senior's own seniors can be skipped, so all of this takes linear time.
     var junior = Size.of(at - 1)
     while junior is some(earlier) and order[earlier] <= applicant {
+      // All who have been skipped so far are seniors.
       invariant all_between_are_senior(order, junior else -1, at)
 
       junior = found[earlier]
