@@ -117,7 +117,7 @@ fn circle_numbers(queues: Queues, groups: [List<Applicant>]) -> List<Int?> {
 
   var numbers = List<Int?>.filled(queues.applicant_count, none)
   for index, members in groups {
-    for at, member in members {
+    for member in members {
       invariant every a, number in numbers {
         if number is some(i) { 0 <= i <= index and groups[i].has(a) }
       }
@@ -125,8 +125,6 @@ fn circle_numbers(queues: Queues, groups: [List<Applicant>]) -> List<Int?> {
       invariant every i in 0..index {
         every a in groups[i] { numbers[a] == i }
       }
-
-      invariant every k in 0..at { numbers[members[k]] == index }
 
       numbers[member] = index
     }
