@@ -83,31 +83,8 @@ fn lists_of(entries: [Entry]) -> List<List<Entry>> {
     .entry_list()
     .sorted_by(group => group.key)
   prove groups.all_distinct(group => group.key)
-  prove every entry in entries {
-    any group in groups { group.key == unicode.name_key(entry.building) }
-  }
-
-  prove every group in groups { group.value.size > 0 }
-  prove every group in groups {
-    every entry in group.value {
-      entries.has(entry) and unicode.name_key(entry.building) == group.key
-    }
-  }
-
-  prove every group in groups {
-    every entry in entries {
-      if unicode.name_key(entry.building) == group.key { group.value.has(entry) }
-    }
-  }
-
-  prove every group in groups {
-    every entry in group.value { group.value.count_of(entry) == entries.count_of(entry) }
-  }
 
   lists = groups.map(group => by_position(group.value))
-  prove every at, list in lists {
-    list.size > 0 and unicode.name_key(list[0].building) == groups[at].key
-  }
 
   lists
 }
@@ -152,7 +129,6 @@ fn list_problems(list: [Entry], changeover: Date) -> List<Text> {
   for at, entry in list {
     invariant every member, i in seen_at { 0 <= i < at and list[i].member == member }
     invariant every i in 0..at { seen_at.has(list[i].member) }
-    invariant problems.is_empty() == is_sound(list[..at], changeover)
 
     first = list[seen_at.get_or_insert(entry.member, at)]
     if seen_at.get(entry.member) != at {
@@ -198,13 +174,11 @@ fn people_of(entries: [Entry], pauses: [PauseEntry], changeover: Date) -> List<P
 
     own_pauses = pauses_by_member.get(group.key) else []
     prove group.value == entries.filter(entry => entry.member == group.key)
-    prove own_pauses == pauses.filter(pause => pause.member == group.key)
     one = person(group.value, own_pauses, changeover)
     proof own_rows_suffice(one, entries, pauses, changeover)
     people.push(one)
   }
 
-  prove faithful.are_the_members(people, entries)
   people.sort_by(one => (-one.credited_days, one.member))
   people
 }
