@@ -166,15 +166,19 @@ fn people_of(entries: [Entry], pauses: [PauseEntry], changeover: Date) -> List<P
   claim every one in result { faithful.is_credited(one, entries, pauses, changeover) }
 
   pauses_by_member = pauses.group_by(pause => pause.member)
-  groups = entries.group_by(entry => entry.member).entry_list()
+  entries_by_member = entries.group_by(entry => entry.member)
   var people = List<Person>()
-  for at, group in groups {
-    invariant people.size == at and every i in 0..at { people[i].member == groups[i].key }
+  for member, own in entries_by_member {
+    invariant people.all_distinct(one => one.member)
+    invariant every one in people { not _rest.has(one.member) }
+    invariant every entry in entries {
+      _rest.has(entry.member) or any one in people { one.member == entry.member }
+    }
+
     invariant every one in people { faithful.is_credited(one, entries, pauses, changeover) }
 
-    own_pauses = pauses_by_member.get(group.key) else []
-    prove group.value == entries.filter(entry => entry.member == group.key)
-    one = person(group.value, own_pauses, changeover)
+    prove own == entries.filter(entry => entry.member == member)
+    one = person(own, pauses_by_member.get(member) else [], changeover)
     proof own_rows_suffice(one, entries, pauses, changeover)
     people.push(one)
   }
