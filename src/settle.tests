@@ -37,3 +37,27 @@ test "in a large circle too, the senior gives way when that spares reversals" {
   circle = Queues(30, [backward, everyone(30), backward])
   expect settle(circle) == backward
 }
+
+// The fewest reversals that any order has. This is too large for `all_orders`, so for each group it
+// tries every member in the last place.
+fn fewest_reversals(circle: Queues) -> Int {
+  count = circle.applicant_count
+  var behind = List.filled(count, List<Applicant>()), fewest: List<Int> = [0]
+  for list in circle.lists {
+    for at, one in list { behind[one].extend(list[at + 1..]) }
+  }
+
+  for group in 1..1 << count {
+    members = everyone(count).filter(one => (group >> one) % 2 == 1)
+    costs =
+      members.map(last => fewest[group - (1 << last)] + behind[last].count(one => members.has(one)))
+    fewest.push(costs.min() else panic("a group has a member"))
+  }
+
+  fewest[fewest.size - 1]
+}
+
+test "a circle of 12 gets the fewest reversals possible" {
+  circle = random_queues(u64(each(0..10)), 12, 20, 5)
+  expect reversals(circle, settle(circle)).size == fewest_reversals(circle)
+}
