@@ -17,12 +17,14 @@
 5. Every time that I'm overtaken is listed, and nothing is listed that didn't happen.
 6. I'm credited with every day that I waited and wasn't paused, and with no other.
 7. A run leaves a whole result or none, and never writes over an earlier one.
+8. Once all who stood ahead of me have their ranks, nobody with less credited time gets one before me.
 
 ## Other rules
 - A member number is digits, and leading zeros don't count: 007 and 7 are one member, written as 7.
 - Equal credited time is decided by the lower member number. The order of rows and files never
   changes a rank.
 - A reversal is one pair in one building, so a pair that's reversed in two buildings counts twice.
+- Contradictions are numbered in the order of their most senior members, and not by rank.
 - Building names that differ only in case are one building, spelled as in its front row.
 - Positions may have gaps. The result counts places from 1 without them.
 - These are refused: a member twice on one list, a position that's used twice, a sign-up after the

@@ -50,19 +50,41 @@ A generated association of 30,000 applicants and 200 buildings, nearly all in on
 took 4 seconds. One of 100,000 and 400, with 4.6 million reversals, took 41 seconds and 330 MB.
 
 ## How sure it is
+The proofs begin at the rows as they were parsed, and end at the values that the files are written
+from. They cover runs that finish, and don't show that the program never stops with a panic.
+
+**Proved,** from the rows to the people and queues:
+- Each member number on the lists is exactly one applicant, and there are no others.
+- Each building has one queue, with just the members that its rows name, once each, in the order of
+  their positions. Which spellings are one building is left to the library's `unicode.name_key`.
+- An applicant is credited with exactly the days, from their earliest sign-up to the changeover, that
+  none of their own pauses covers. They're marked as paused just when one covers the changeover.
+- Seniority goes by credited days, and then by the lower member number.
+- Rows that could be parsed are refused just when a list has a member or a position twice, a sign-up
+  is after the changeover, or a pause is for someone who is on no list.
+
 **Checked on every run, before anything is written.** It's proved that a ranking which passes the
 checks keeps these rules. One that failed would stop the program. That the search always passes is
 only tested.
 - Each applicant has exactly one rank, and no two share one.
 - If the old lists allow a common order, nobody is overtaken.
 - Anyone who is overtaken is caught in the same contradiction as the person who overtakes them.
+- A junior only gets a rank before a senior while somebody who stood ahead of that senior has none.
+- The contradictions that are found are all the real ones, each with just its own members. None is
+  found just when nobody is overtaken.
 
-**Proved,** of the values that the files are written from:
-- Each applicant has a place in exactly the queues that they stood in, and the new place follows
-  from the ranks.
-- The overtakers found for each place are all the real ones, and no others.
-- Given a starting day and pauses, the credited days are exactly the days that no pause covers.
+**Proved,** of what follows from such a ranking:
+- Each applicant has one place in each queue that they stood in, and none in any other. The new place
+  is the one that the ranks give.
+- The overtakers found for each place are all the real ones, once each, and no others.
+- The number of reversals, and the number of people whom an applicant has moved ahead of, are right.
+- Contradictions are numbered in the order of their most senior members. Each applicant has the number
+  of their own, or none, and whoever overtakes them has the same one.
 
-**Only tested:** reading the files, joining their rows into people and queues, finding each member's
-starting day and pauses, how few the reversals are, how ties go, the numbering of contradictions, the
-text of the CSV files and statements, and that a crash or a second run leaves no partial result.
+**Only tested:**
+- Parsing the files into rows, and which name a member gets.
+- How few the reversals are, how ties go inside a contradiction, and that the next rank goes to the
+  most senior who is free on the settled lists.
+- The text of the CSV files, the statements and the summary, and the summary's other counts. All of
+  it is compared with a plain model, on generated associations.
+- That a crash or a second run leaves no partial result, and that only its owner can read the result.
