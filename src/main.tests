@@ -246,3 +246,11 @@ test "all that's written agrees with a plain model" (seed: u64) with scenarios {
 test "it agrees with the model where there are several contradictions" (seed: u64) with scenarios {
   with_tool(() => expect_as_modeled(model.association(seed, clustered_queues(seed, 20, 5, 5))))
 }
+
+test "a no-break space in a building's name doesn't split its queue" with scenarios {
+  with_tool(() => {
+    write_file("lists.csv", "{header}Blok A,1,1,Ann,2020-01-01\nBlok\u{a0}A,2,2,Bo,2019-01-01\n")
+    expect run_command(command).exit_code == 0
+    expect rows_of("choices.csv") == ["1,Blok A,1,1", "2,Blok A,2,2"]
+  })
+}
