@@ -1,3 +1,5 @@
+import random
+
 fn register_of(lines: [Text], pauses: [Text] = []) -> Register {
   list = Source { name: "lists", text: "building,position,member,name,joined\n" + lines.join("\n") }
   paused = Source { name: "pauses", text: "member,from,to\n" + pauses.join("\n") }
@@ -50,4 +52,37 @@ test "rows that can't all be true are refused" {
     == ["lists:2: joined is after the changeover on 2027-01-31"]
   expect problems_in(["A,1,1,Ann,2027-01-31"]).is_empty()
   expect problems_in(rows, ["9,2020-01-01,"]) == ["pauses:2: member 9 isn't on any list"]
+}
+
+// The words as they might be pasted from a web page or a letter. A reader sees no difference.
+fn pasted(words: [Str], edit rng: random.Rng) -> Text {
+  spaces = [" ", "  ", "\u{a0}", " \u{a0}", "\u{2009}", "\u{202f}", "\u{200b} \u{200b} "]
+  unseen = ["", "", "", "", "\u{ad}", "\u{200b}", "\u{200d}", "\u{2060}", "\u{fe0f}", "\u{feff}"]
+  var text = ""
+  for at, word in words {
+    if at > 0 or rng.below(2) == 0 { text.add(spaces[rng.below(spaces.size)]) }
+    for char in word.chars { text.add("{unseen[rng.below(unseen.size)]}{char}") }
+  }
+
+  text + unseen[rng.below(unseen.size)]
+}
+
+test "buildings are the same just when their names read the same" (seed: u64) {
+  names = ["Blok A", "Blok B", "Blok A 1", "Blok A1", "Blok Å", "Afd. 1-2"]
+  var rng = random.new(seed), plain = List<Text>(), untidy = List<Text>()
+  for member in 0..20 {
+    name = names[member % names.size]
+    rest = "{member},{member},N,2020-01-{10 + rng.below(20)}"
+    plain.push("{name},{rest}")
+    untidy.push("{pasted(name.words().list(), edit rng)},{rest}")
+  }
+
+  expect register_of(plain).buildings.size == names.size
+  expect register_of(untidy) == register_of(plain)
+}
+
+test "a name or a building with nothing to see is blank" {
+  nothing = each("\u{200b}", "\u{feff} \u{ad}", "\u{a0}")
+  expect problems_in(["{nothing},1,1,Ann,2020-01-01", "A,1,1,{nothing},2020-01-01"])
+    == ["lists:2: building is blank", "lists:3: name is blank"]
 }
