@@ -25,7 +25,8 @@
   changes a rank.
 - A reversal is one pair in one building, so a pair that's reversed in two buildings counts twice.
 - Contradictions are numbered in the order of their most senior members, and not by rank.
-- Building names that differ only in case are one building, spelled as in its front row.
+- Building names that differ only in case, in the kind or number of spaces between words, or in
+  invisible characters are one building. It's spelled as in its front row, with single plain spaces.
 - Positions may have gaps. The result counts places from 1 without them.
 - These are refused: a member twice on one list, a position that's used twice, a sign-up after the
   changeover, a pause that ends before it begins, a pause for someone who is on no list, and a name or

@@ -38,7 +38,7 @@ fn read_entries(source: Source, edit problems: List<Text>) -> List<Entry> {
   columns: List<Text> = ["building", "position", "member", "name", "joined"]
   read_rows(source, columns, edit problems, (origin, row) => Entry {
     origin,
-    building: label(row, "building"),
+    building: as_seen(label(row, "building")),
     position: number(row, "position"),
     member: number(row, "member"),
     name: label(row, "name"),
@@ -101,12 +101,23 @@ fn cell(row: csv.Reader, column: Str) -> Text {
 // A line break in a name could pass for a line of somebody's statement.
 fn label(row: csv.Reader, column: Str) -> Text {
   text = cell(row, column)
-  if text.is_empty() { fail Mistake { message: "{column} is blank" } }
+  if as_seen(text).is_empty() { fail Mistake { message: "{column} is blank" } }
   if text.chars.any(char => char.is_unsafe_to_print()) {
     fail Mistake { message: "{column} has a line break or another control character" }
   }
 
   text
+}
+
+// The text without its invisible characters, and with one plain space between words. People's names
+// don't go through this, since some scripts need those characters.
+fn as_seen(text: Str) -> Text {
+  var visible = ""
+  for char in text.chars {
+    if not unicode.is_default_ignorable(char) { visible.push_char(char) }
+  }
+
+  unicode.words(visible).join(" ")
 }
 
 fn number(row: csv.Reader, column: Str) -> Int {
