@@ -254,3 +254,18 @@ test "a no-break space in a building's name doesn't split its queue" with scenar
     expect rows_of("choices.csv") == ["1,Blok A,1,1", "2,Blok A,2,2"]
   })
 }
+
+test "blank rows and other columns don't get a list refused" with scenarios {
+  text = each(
+    ";;;;\nbuilding;position;member;name;joined\nA;1;1;Ann;2027-01-30\n",
+    "{header}A,1,1,Ann,2027-01-30\n  \n,,\n",
+    "building,position,member,name,joined,Phone,Phone\nA,1,1,Ann,2027-01-30,1,2\n",
+    "building;position;member;name;joined;Street, no., floor, door, zip, town, country\n"
+      + "A;1;1;Ann;2027-01-30;Engen, 1, 2, tv., 2100, København, DK\n",
+  )
+  with_tool(() => {
+    write_file("lists.csv", text)
+    expect run_command(command).stderr == ""
+    expect rows_of("ranks.csv") == [if text.has(';') { "1;1;Ann;1;no;" } else { "1,1,Ann,1,no," }]
+  })
+}
