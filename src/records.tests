@@ -1,3 +1,5 @@
+import random
+
 const header = "building,position,member,name,joined\n"
 
 fn problems_in(text: Str) -> List<Text> {
@@ -51,4 +53,53 @@ test "a pause may be open, but can't run backward" {
   pauses = read_pauses(Source { name: "in", text }, edit problems)
   expect pauses.map(pause => (pause.member, pause.last)) == [(1, none), (3, Date.of(2020, 1, 1))]
   expect problems == ["in:3: the pause ends before it begins"]
+}
+
+// The table as some program might export it, with its columns in any order, others beside them, and
+// blank rows anywhere.
+fn exported(cells: [List<Text>], edit rng: random.Rng) -> Text {
+  separator = [",", ";"][rng.below(2)]
+  others = ["", "Note", "note", "a, b, c, d, e, f, g, h, i, j", "a;b;c;d;e;f;g;h;i;j", "x\n\"y\""]
+  var columns = List.filled_by(cells[0].size + rng.below(4), at => at)
+  rng.shuffle(edit columns)
+  fillers = columns.map(_ => others[rng.below(others.size)])
+  ending = ["\n", "\r\n"][rng.below(2)]
+
+  var text = if rng.below(2) == 0 { "\u{feff}" } else { "" }
+  for row in cells {
+    while rng.below(3) == 0 {
+      text.add(["", " ", "\u{a0}"][rng.below(3)] + separator.repeat(rng.below(9)) + ending)
+    }
+
+    padding = ["", " ", "\u{a0}"][rng.below(3)]
+    line = columns.map(at => if at < row.size { row[at] + padding } else { copy fillers[at] })
+    text.add(line.map(one => quoted(one, separator)).join(separator) + ending)
+  }
+
+  text
+}
+
+fn quoted(text: Str, separator: Str) -> Text {
+  needs_quotes = text.contains(separator) or text.has('"') or text.has('\n')
+  if needs_quotes { "\"{text.replace("\"", "\"\"")}\"" } else { "{text}" }
+}
+
+test "a file's layout doesn't change what's read from it" (seed: u64) {
+  var rng = random.new(seed)
+  list = exported(
+    [
+      ["Building", "Position", "Member", "Name", "Joined"],
+      ["Engen", "1", "7", "Holm, Ann", "2020-01-01"],
+      ["Engen; syd", "2", "8", "Bo \"B\" Lund", "2021-01-01"],
+    ],
+    edit rng,
+  )
+  paused = exported([["member", "from", "to"], ["7", "2022-01-01", ""]], edit rng)
+
+  found = read_all([Source { name: "list", text: list }], [Source { name: "paused", text: paused }])
+  expect found.problems == []
+  expect found.entries.map(
+    one => "{one.building}|{one.position}|{one.member}|{one.name}|{one.joined}"
+  ) == ["Engen|1|7|Holm, Ann|2020-01-01", "Engen; syd|2|8|Bo \"B\" Lund|2021-01-01"]
+  expect found.pauses.map(one => (one.member, "{one.first}", one.last)) == [(7, "2022-01-01", none)]
 }
