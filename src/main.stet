@@ -68,7 +68,7 @@ fn main() -> u8 {
   converted = conversion.convert(input)
 
   // A spreadsheet that wrote semicolons won't split a file at its commas.
-  save(converted, csv.guess_separator(lists[0].text), options.out.path()) catch e {
+  save(converted, records.list_separator(lists[0]), options.out.path()) catch e {
     complain("can't write the result: {e.detail()}")
     return 3
   }

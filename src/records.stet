@@ -34,9 +34,12 @@ pub fn read_all(lists: [Source], pause_files: [Source]) -> Rows {
   Rows { entries, pauses, problems }
 }
 
+const list_columns: List<Text> = ["building", "position", "member", "name", "joined"]
+
+pub fn list_separator(list: Source) -> csv.Separator { find_separator(list.text, list_columns) }
+
 fn read_entries(source: Source, edit problems: List<Text>) -> List<Entry> {
-  columns: List<Text> = ["building", "position", "member", "name", "joined"]
-  read_rows(source, columns, edit problems, (origin, row) => Entry {
+  read_rows(source, list_columns, edit problems, (origin, row) => Entry {
     origin,
     building: as_seen(label(row, "building")),
     position: number(row, "position"),
@@ -61,26 +64,30 @@ fn read_pauses(source: Source, edit problems: List<Text>) -> List<PauseEntry> {
 
 type Mistake { message: Text }
 
+// It has one cell for each name in the header.
+type Row { header: [Text], cells: [Text] }
+
 fn read_rows<T: Owned>(
   source: Source,
   columns: [Text],
   edit problems: List<Text>,
-  read_row: fn(Origin, csv.Reader) -> T fails Mistake,
+  read_row: fn(Origin, Row) -> T fails Mistake,
 ) -> List<T> {
-  var found = List<T>()
+  var found = List<T>(), reader = csv.reader(source.text, find_separator(source.text, columns))
   {
-    var reader = csv.named_reader(source.text, csv.guess_separator(source.text))
-    reader.rename_columns(name => name.trim().lower_ascii())
-    missing = columns.filter(column => not reader.names.has(column))
-    if not missing.is_empty() {
-      problems.push("{source.name}: the header lacks {missing.join(", ")}")
+    header = read_header(edit reader)
+    if header_problem(header, columns) is some(problem) {
+      problems.push("{source.name}: {problem}")
       return found
     }
 
-    while reader.next() {
-      if reader.row.all(text => text.is_blank()) { continue }
+    while next_filled(edit reader) {
+      if reader.row.size != header.size {
+        fail csv.ParseError { line: reader.line, kind: :wrong_cell_count }
+      }
+
       origin = Origin { file: source.name, line: reader.line }
-      record = read_row(origin, reader) catch Mistake(mistake) {
+      record = read_row(origin, Row { header, cells: reader.row }) catch Mistake(mistake) {
         problems.push("{origin}: {mistake.message}")
         continue
       }
@@ -94,20 +101,55 @@ fn read_rows<T: Owned>(
   found
 }
 
-fn cell(row: csv.Reader, column: Str) -> Text {
-  unicode.trim(row.get(column) else panic("the header was checked"))
+// The separator with which the header has the most of `columns`. The library's guess only counts
+// cells, so commas in another column can mislead it.
+fn find_separator(text: Str, columns: [Text]) -> csv.Separator {
+  candidates: List<csv.Separator> = [csv.guess_separator(text), ',', ';']
+  candidates.max_by(separator => {
+    var reader = csv.reader(text, separator)
+    header = read_header(edit reader) catch _ { return 0 }
+    columns.count(column => header.has(column))
+  }) else panic("there are candidates")
+}
+
+fn read_header(edit reader: csv.Reader) -> List<Text> {
+  if next_filled(edit reader) { reader.row.map(name => as_seen(name).lower_ascii()) } else { [] }
+}
+
+// Moves to the next row that isn't blank, or returns false if there's none.
+fn next_filled(edit reader: csv.Reader) -> Bool {
+  while reader.next() {
+    if not reader.row.all(is_blank) { return true }
+  }
+
+  false
+}
+
+fn header_problem(header: [Text], columns: [Text]) -> Text? {
+  missing = columns.filter(column => not header.has(column))
+  if not missing.is_empty() { return "the header lacks {missing.join(", ")}" }
+  repeated = columns.filter(column => header.count(name => name == column) > 1)
+  if not repeated.is_empty() { return "the header repeats {repeated.join(", ")}" }
+  none
+}
+
+fn cell(row: Row, column: Str) -> Text {
+  at = row.header.find_where(name => name == column) else panic("the header was checked")
+  unicode.trim(row.cells[at])
 }
 
 // A line break in a name could pass for a line of somebody's statement.
-fn label(row: csv.Reader, column: Str) -> Text {
+fn label(row: Row, column: Str) -> Text {
   text = cell(row, column)
-  if as_seen(text).is_empty() { fail Mistake { message: "{column} is blank" } }
+  if is_blank(text) { fail Mistake { message: "{column} is blank" } }
   if text.chars.any(char => char.is_unsafe_to_print()) {
     fail Mistake { message: "{column} has a line break or another control character" }
   }
 
   text
 }
+
+fn is_blank(text: Text) -> Bool { as_seen(text).is_empty() }
 
 // The text without its invisible characters, and with one plain space between words. People's names
 // don't go through this, since some scripts need those characters.
@@ -120,13 +162,13 @@ fn as_seen(text: Str) -> Text {
   unicode.words(visible).join(" ")
 }
 
-fn number(row: csv.Reader, column: Str) -> Int {
+fn number(row: Row, column: Str) -> Int {
   text = cell(row, column)
   if text.bytes.all(byte => byte.is_digit()) and text.to_int() is some(value) { return value }
   fail Mistake { message: "{column} is \"{text}\", but has to be a number of up to 18 digits" }
 }
 
-fn date(row: csv.Reader, column: Str) -> Date {
+fn date(row: Row, column: Str) -> Date {
   text = cell(row, column)
   parse_date(text) else fail Mistake {
     message: "{column} is \"{text}\", but has to be a date such as 2019-03-31 or 31-03-2019",

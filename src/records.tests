@@ -42,6 +42,7 @@ test "every bad row is reported, with its line" {
 
 test "a file that isn't a list is refused" {
   expect problems_in("building,member,name\n") == ["in: the header lacks position, joined"]
+  expect problems_in("Member,{header}") == ["in: the header repeats member"]
   expect problems_in("").size == 1
   expect problems_in(header + "A,1\n")[0].starts_with("in:2: ")
   expect problems_in(header + "A,1,99999999999999999999,Ann,2020-01-01\n").size == 1
