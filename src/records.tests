@@ -104,3 +104,15 @@ test "a file's layout doesn't change what's read from it" (seed: u64) {
   ) == ["Engen|1|7|Holm, Ann|2020-01-01", "Engen; syd|2|8|Bo \"B\" Lund|2021-01-01"]
   expect found.pauses.map(one => (one.member, "{one.first}", one.last)) == [(7, "2022-01-01", none)]
 }
+
+test "a short row doesn't hide the mistakes after it" {
+  expect problems_in(header + "A,1\nA,x,2,Bo,2020-01-01\n") == [
+    "in:2: a row has a different number of cells than the header",
+    `in:3: position is "x", but has to be a number of up to 18 digits`,
+  ]
+}
+
+test "a cell can't add a line or a terminal's code to its message" {
+  expect problems_in(header + "A,\"1\n\u{1b}[8m\",1,Ann,2020-01-01\n")
+    == ["in:2: position has a line break or another control character"]
+}
