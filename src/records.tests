@@ -116,3 +116,27 @@ test "a cell can't add a line or a terminal's code to its message" {
   expect problems_in(header + "A,\"1\n\u{1b}[8m\",1,Ann,2020-01-01\n")
     == ["in:2: position has a line break or another control character"]
 }
+
+test "each row is read, or else has one printable line that says where it is" (seed: u64) {
+  var rng = random.new(seed), text = copy header, good = List<Int>(), bad = List<Int>()
+  for _ in 0..12 {
+    var cells: List<Text> = ["A", "1", "1", "Ann", "2020-01-01"]
+    (line, at, damage) = (text.count("\n") + 1, rng.below(cells.size), rng.below(8))
+    match damage {
+      0 => { _ = cells.remove(at) }
+      1 => cells.insert(at, "extra")
+      2 => cells[at] = ""
+      3 => cells[at] = "\"1\n2\""
+      4 => cells[at] = "1\u{1b}[8m"
+      else => {}
+    }
+
+    if damage <= 4 { bad.push(line) } else { good.push(line) }
+    text.add(cells.join(",") + "\n")
+  }
+
+  found = read_all([Source { name: "in", text }], [])
+  expect found.entries.map(entry => entry.origin.line) == good
+  expect found.problems.map(problem => "{problem.cut(' ').0}") == bad.map(line => "in:{line}:")
+  expect not found.problems.join("").chars.any(char => char.is_unsafe_to_print())
+}
