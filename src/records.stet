@@ -1,5 +1,6 @@
 // Reads the rows of the association's CSV files. A mistake adds a line to `problems` and reading
-// goes on, so that one run shows all the rows that need mending.
+// goes on, so that one run shows all the rows that need mending. Only broken CSV, such as a
+// misplaced quote, ends a file early.
 import csv
 import time { Date }
 import unicode
@@ -64,8 +65,15 @@ fn read_pauses(source: Source, edit problems: List<Text>) -> List<PauseEntry> {
 
 type Mistake { message: Text }
 
-// It has one cell for each name in the header.
-type Row { header: [Text], cells: [Text] }
+type Row { header: [Text], cells: [Text] } where cells.size == header.size
+
+fn Row.new(header: [Text], cells: [Text]) -> Row {
+  if cells.size != header.size {
+    fail Mistake { message: "a row has a different number of cells than the header" }
+  }
+
+  Row { header, cells }
+}
 
 fn read_rows<T: Owned>(
   source: Source,
@@ -82,12 +90,8 @@ fn read_rows<T: Owned>(
     }
 
     while next_filled(edit reader) {
-      if reader.row.size != header.size {
-        fail csv.ParseError { line: reader.line, kind: :wrong_cell_count }
-      }
-
       origin = Origin { file: source.name, line: reader.line }
-      record = read_row(origin, Row { header, cells: reader.row }) catch Mistake(mistake) {
+      record = read_row(origin, Row(header, reader.row)) catch Mistake(mistake) {
         problems.push("{origin}: {mistake.message}")
         continue
       }
@@ -133,19 +137,20 @@ fn header_problem(header: [Text], columns: [Text]) -> Text? {
   none
 }
 
+// A line break in a cell could pass for a line of somebody's statement, or of our own messages.
 fn cell(row: Row, column: Str) -> Text {
   at = row.header.find_where(name => name == column) else panic("the header was checked")
-  unicode.trim(row.cells[at])
-}
-
-// A line break in a name could pass for a line of somebody's statement.
-fn label(row: Row, column: Str) -> Text {
-  text = cell(row, column)
-  if is_blank(text) { fail Mistake { message: "{column} is blank" } }
+  text = unicode.trim(row.cells[at])
   if text.chars.any(char => char.is_unsafe_to_print()) {
     fail Mistake { message: "{column} has a line break or another control character" }
   }
 
+  text
+}
+
+fn label(row: Row, column: Str) -> Text {
+  text = cell(row, column)
+  if is_blank(text) { fail Mistake { message: "{column} is blank" } }
   text
 }
 
