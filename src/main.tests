@@ -269,3 +269,22 @@ test "blank rows and other columns don't get a list refused" with scenarios {
     expect rows_of("ranks.csv") == [if text.has(';') { "1;1;Ann;1;no;" } else { "1,1,Ann,1,no," }]
   })
 }
+
+test "two ditto marks in another column don't make applicants disappear" with scenarios {
+  with_tool(() => {
+    write_file(
+      "lists.csv",
+      """
+        building,position,member,name,joined,note
+        A,1,1,Ann,2020-01-01,"
+        A,2,2,Bo,2020-01-02,by phone
+        A,3,3,Cai,2020-01-03,"
+        A,4,4,Dea,2020-01-04,
+        """,
+    )
+    expect run_command(command) == CommandResult {
+      exit_code: 1,
+      stderr: "onelist: lists.csv:2: a quoted cell seems to hold other rows, so look for a stray \"\n",
+    }
+  })
+}
