@@ -140,3 +140,42 @@ test "each row is read, or else has one printable line that says where it is" (s
   expect found.problems.map(problem => "{problem.cut(' ').0}") == bad.map(line => "in:{line}:")
   expect not found.problems.join("").chars.any(char => char.is_unsafe_to_print())
 }
+
+// The rows under a header, with each one's note in the column `at`.
+fn with_notes(rows: [List<Text>], notes: [Text], at: Int, separator: Str) -> Source {
+  var text = ""
+  for line, row in rows {
+    var cells = copy row
+    cells.insert(at, if line == 0 { "note" } else { notes[line - 1] })
+    text.add(cells.join(separator) + "\n")
+  }
+
+  Source { name: "in", text }
+}
+
+test "whatever the notes hold, no row is lost without a message" (seed: u64) {
+  var rng = random.new(seed), list: List<List<Text>> = [list_columns]
+  var paused: List<List<Text>> = [["member", "from", "to"]]
+  for member in 1..=4 {
+    list.push(["A", "{member}", "{member}", "Ann", "1.2.2020"])
+    paused.push(["{member}", " 2021-01-01", ""])
+  }
+
+  // The first three are sound CSV, and the rest have a stray quote.
+  kinds: List<Text> = [
+    "",
+    "by phone",
+    "\"Engen 1, 2. tv.; Valby\nmoved\n2020-01-01\"",
+    "\"",
+    "\"Bo",
+    "Bo\"",
+  ]
+  notes = List.filled_by(4, _ => kinds[rng.below(kinds.size)])
+  separator = each(",", ";")
+  lists = read_all([with_notes(list, notes, rng.below(6), separator)], [])
+  pauses = read_all([], [with_notes(paused, notes, rng.below(4), separator)])
+
+  expect lists.entries.size == 4 or not lists.problems.is_empty()
+  expect pauses.pauses.size == 4 or not pauses.problems.is_empty()
+  if notes.all(note => kinds[..3].has(note)) { expect lists.problems + pauses.problems == [] }
+}
