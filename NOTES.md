@@ -36,6 +36,8 @@
   the changeover isn't.
 - A list or pauses file may have its columns in any order, and others beside them. Blank rows are
   skipped.
+- A cell in another column may have several lines. But if it also has as many separators as a row, and
+  a date as one of its parts, it's refused, since a stray quote has probably swallowed other rows.
 - One run lists every row that can't be read, but broken CSV, such as a misplaced quote, is the last
   mistake listed for its file. Clashes between rows are only looked for once all of them can be read.
 - The CSV files use the first list's separator and begin with a byte-order mark. A cell that a

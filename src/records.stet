@@ -67,12 +67,26 @@ type Mistake { message: Text }
 
 type Row { header: [Text], cells: [Text] } where cells.size == header.size
 
-fn Row.new(header: [Text], cells: [Text]) -> Row {
+fn Row.new(header: [Text], cells: [Text], separator: csv.Separator) -> Row {
   if cells.size != header.size {
     fail Mistake { message: "a row has a different number of cells than the header" }
   }
 
+  if cells.any(text => holds_rows(text, header.size, separator)) {
+    fail Mistake { message: "a quoted cell seems to hold other rows, so look for a stray \"" }
+  }
+
   Row { header, cells }
+}
+
+// Two stray quotes in one column, such as ditto marks, are valid CSV that makes one cell of all
+// that's between them. Unlike an address or a note, it has a whole row's cells, one of them a date.
+fn holds_rows(text: Str, width: Int, separator: csv.Separator) -> Bool {
+  text.has('\n')
+    and text.bytes.count(byte => byte == separator) >= width - 1
+    and text.lines().any(line => {
+      line.split(separator).any(part => parse_date(unicode.trim(part)) is not none)
+    })
 }
 
 fn read_rows<T: Owned>(
@@ -81,7 +95,8 @@ fn read_rows<T: Owned>(
   edit problems: List<Text>,
   read_row: fn(Origin, Row) -> T fails Mistake,
 ) -> List<T> {
-  var found = List<T>(), reader = csv.reader(source.text, find_separator(source.text, columns))
+  separator = find_separator(source.text, columns)
+  var found = List<T>(), reader = csv.reader(source.text, separator)
   {
     header = read_header(edit reader)
     if header_problem(header, columns) is some(problem) {
@@ -91,7 +106,7 @@ fn read_rows<T: Owned>(
 
     while next_filled(edit reader) {
       origin = Origin { file: source.name, line: reader.line }
-      record = read_row(origin, Row(header, reader.row)) catch Mistake(mistake) {
+      record = read_row(origin, Row(header, reader.row, separator)) catch Mistake(mistake) {
         problems.push("{origin}: {mistake.message}")
         continue
       }
