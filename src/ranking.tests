@@ -48,6 +48,22 @@ test "in a large circle, a senior with nobody left ahead isn't overtaken" {
   expect reversals(queues, rank(queues).order) == [(8, 2)]
 }
 
+test "in a large circle, nobody is overtaken whom one move would spare" {
+  // After the first merge, 5 is overtaken by 2, though 5 could go right before 2 at no cost.
+  queues = Queues(13, [
+    [4, 12, 1],
+    [2, 0, 3],
+    [8, 1, 5],
+    [11, 9, 8],
+    [8, 10, 11],
+    [7, 4],
+    [4, 5, 2, 6, 7],
+    [12, 2, 3, 11],
+  ])
+
+  expect reversals(queues, rank(queues).order) == [(11, 8), (9, 8), (7, 4)]
+}
+
 // The most senior of those who are `left` and have none of the others ahead of them in any list.
 fn first_free(lists: [List<Applicant>], left: [Applicant]) -> Applicant? {
   waiting = Set.of(left)
