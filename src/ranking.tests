@@ -119,6 +119,28 @@ test "with large ones too, the next rank goes to the most senior who is free" (s
   }
 }
 
+test "no single move in the final ranks removes a reversal" (seed: u64) {
+  queues = each(random_queues(seed, 60, 50, 5), clustered_queues(seed, 60, 3, 30))
+  order = rank(queues).order
+
+  // In how many queues each applicant stood ahead of each other.
+  var ahead = List.filled(60, List.filled(60, 0))
+  for list in queues.lists {
+    for at, one in list {
+      for other in list[at + 1..] { ahead[one][other] += 1 }
+    }
+  }
+
+  // Passing someone adds a reversal where they stood ahead, and removes one where they didn't.
+  for last in 0..order.size {
+    for first in 0..last {
+      (front, back, span) = (order[first], order[last], order[first..=last])
+      expect span.sum(other => ahead[other][back] - ahead[back][other]) >= 0
+      expect span.sum(other => ahead[front][other] - ahead[other][front]) >= 0
+    }
+  }
+}
+
 test "the checks refuse wrong orders" {
   expect ranks_in([2, 0, 1], 3) == [1, 2, 0]
   expect ranks_in(each<List<Applicant>>([0, 0, 1], [0, 1], [0, 1, 3]), 3) is none
