@@ -44,7 +44,8 @@ or a file that can't be read, and with 3 if the result can't be written.
      other. Then one person is moved at a time, until no move helps. That may not be the fewest
      possible, but is never more than ranking the group by credited time alone would cause.
 3. **The next rank** always goes to the longest credited time among those who have nobody left ahead
-   of them in any building, either on the old lists, or on the lists as step 2 settled them.
+   of them in any building, either on the old lists, or on the lists as step 2 settled them. If that
+   opens up a move that helps, the moves go on from there, until the final ranks leave none.
 
 A generated association of 30,000 applicants and 200 buildings, nearly all in one contradiction,
 took 4 seconds. One of 100,000 and 400, with 4.6 million reversals, took 41 seconds and 330 MB.

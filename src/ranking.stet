@@ -1,6 +1,7 @@
 // Gives each applicant one rank. The search only proposes an order, and proved checks accept it.
 import ./chains
 import ./circles
+import ./improve { improve }
 import ./merge { merge_settled }
 import ./queues { Applicant, Queues, has_nobody_twice }
 import ./seniority
@@ -34,7 +35,7 @@ pub fn rank(queues: Queues) -> Ranking {
 
   leaders = circles.find_leaders(queues)
   groups = circles.contradictions(leaders)
-  order = merge_settled(queues, settled(queues, leaders, groups))
+  order = search(queues, leaders, groups)
 
   ranks = ranks_in(order, queues.applicant_count) else panic("an applicant has no rank, or two")
   if not queues.lists.all(list => keeps_circles_apart(list, leaders, ranks)) {
@@ -92,17 +93,43 @@ proof fn circles_cost_reversals(queues: Queues, groups: [List<Applicant>], ranks
   }
 }
 
-// Returns the queues with each circle's members put in that circle's settled order, so that the
-// queues no longer contradict each other. In a queue, a circle's members always stand together,
-// since anyone between two of them is in the circle too.
-fn settled(queues: Queues, leaders: [Applicant], groups: [List<Applicant>]) -> Queues {
+// Settles each circle, and merges the queues. A merge moves people too, which can open up a move
+// that helps, so the two take turns. That ends, since a move lowers the cost and a merge never
+// raises it.
+fn search(queues: Queues, leaders: [Applicant], groups: [List<Applicant>]) -> List<Applicant> {
   proved require leaders.size == queues.applicant_count
 
   stretches = stretches_by_leader(queues, leaders)
+  insides = groups.map(members => Queues(members.size, stretches[leaders[members[0]]]))
+  var orders = insides.map(settle)
+  loop {
+    order = merge_settled(queues, settled(queues, leaders, groups, orders))
+    ranks = ranks_in(order, queues.applicant_count) else panic("a merge calls everyone once")
+    merged = groups.map(members => numbers_by_rank(members, ranks))
+    orders = List.filled_by(groups.size, at => improve(insides[at], merged[at]))
+    if orders == merged { return order }
+  }
+}
+
+// The members' numbers within their circle, in the order of their ranks.
+fn numbers_by_rank(members: [Applicant], ranks: [Int]) -> List<Applicant> {
+  List
+    .filled_by(members.size, number => Applicant(number))
+    .sorted_by(number => ranks[members[number]])
+}
+
+// Returns the queues with each circle's members put in that circle's order, so that the queues no
+// longer contradict each other. In a queue, a circle's members always stand together, since anyone
+// between two of them is in the circle too.
+fn settled(
+  queues: Queues,
+  leaders: [Applicant],
+  groups: [List<Applicant>],
+  orders: [List<Applicant>],
+) -> Queues {
   var turns = List.filled(leaders.size, 0)
-  for members in groups {
-    circle = Queues(members.size, stretches[leaders[members[0]]])
-    for turn, number in settle(circle) { turns[members[number]] = turn }
+  for at, members in groups {
+    for turn, number in orders[at] { turns[members[number]] = turn }
   }
 
   Queues(queues.applicant_count, queues.lists.map(list => rearranged(list, leaders, turns)))
