@@ -48,7 +48,7 @@ or a file that can't be read, and with 3 if the result can't be written.
    opens up a move that helps, the moves go on from there, until the final ranks leave none.
 
 A generated association of 30,000 applicants and 200 buildings, nearly all in one contradiction,
-took 4 seconds. One of 100,000 and 400, with 4.6 million reversals, took 41 seconds and 330 MB.
+took 6 seconds. One of 100,000 and 400, with 4.6 million reversals, took 55 seconds and 260 MB.
 
 ## How sure it is
 The proofs begin at the rows as they were parsed, and end at the values that the files are written

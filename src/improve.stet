@@ -60,16 +60,43 @@ fn Draft.move(edit self, applicant: Applicant, to: Int) {
   @places[applicant] = to
 }
 
-// The range of places that's worth trying: as far each way as the applicant has a reversal.
+const block_size = 64
+
+// The reversals that an applicant would add and remove by passing a block of places.
+data Block { added: Int = 0, removed: Int = 0 }
+
+fn Block.count(edit self, is_reversal: Bool) {
+  if is_reversal { @removed += 1 } else { @added += 1 }
+}
+
+// The range of places that's worth trying. Counting by blocks rules out most of a large circle.
 fn Draft.reach(self, circle: Queues, applicant: Applicant, spots: [Spot]) -> (Int, Int) {
-  var first = @places[applicant], last = first
+  here = @places[applicant]
+
+  // The blocks on each side, nearest first.
+  var before = List.filled(here / block_size + 1, Block {})
+  var after = List.filled((@order.size - here) / block_size + 1, Block {})
   for spot in spots {
-    list = circle.lists[spot.building]
-    for behind in list[spot.at..] { first = min(first, @places[behind]) }
-    for ahead in list[..spot.at] { last = max(last, @places[ahead]) }
+    for at, other in circle.lists[spot.building] {
+      place = @places[other]
+      if place < here { before[(here - place) / block_size].count(at > spot.at) }
+      if place > here { after[(place - here) / block_size].count(at < spot.at) }
+    }
   }
 
-  (first, last)
+  (max(here - useful_distance(before), 0), min(here + useful_distance(after), @order.size - 1))
+}
+
+// A move that helps ends by removing a reversal, and removes at least as many as it adds. This is
+// the distance to the end of the last block in which one could end.
+fn useful_distance(blocks: [Block]) -> Int {
+  var distance = 0, added_so_far = 0
+  for at, block in blocks {
+    if block.removed > 0 and block.removed >= added_so_far { distance = (at + 1) * block_size }
+    added_so_far += block.added - block.removed
+  }
+
+  distance
 }
 
 // The place where the applicant costs least. That's their own unless another is strictly better.
