@@ -153,6 +153,12 @@ fn with_notes(rows: [List<Text>], notes: [Text], at: Int, separator: Str) -> Sou
   Source { name: "in", text }
 }
 
+test "a stray quote in the header can't swallow rows either" {
+  text =
+    "building,position,member,name,joined,\"note\nA,1,1,Ann,2020-01-01,\"\nA,2,2,Bo,2020-01-01,"
+  expect problems_in(text) == [`in: a quoted cell seems to hold other rows, so look for a stray "`]
+}
+
 test "whatever the notes hold, no row is lost without a message" (seed: u64) {
   var rng = random.new(seed), list: List<List<Text>> = [list_columns]
   var paused: List<List<Text>> = [["member", "from", "to"]]
