@@ -72,22 +72,23 @@ fn Row.new(header: [Text], cells: [Text], separator: csv.Separator) -> Row {
     fail Mistake { message: "a row has a different number of cells than the header" }
   }
 
-  if cells.any(text => holds_rows(text, header.size, separator)) {
-    fail Mistake { message: "a quoted cell seems to hold other rows, so look for a stray \"" }
-  }
-
+  if has_swallowed_rows(cells, separator) { fail Mistake { message: stray_quote } }
   Row { header, cells }
 }
 
+const stray_quote = `a quoted cell seems to hold other rows, so look for a stray "`
+
 // Two stray quotes in one column, such as ditto marks, are valid CSV that makes one cell of all
 // that's between them. Unlike an address or a note, it has a whole row's cells, one of them a date.
-fn holds_rows(text: Str, width: Int, separator: csv.Separator) -> Bool {
-  text.has('\n')
-    and text.bytes.count(byte => byte == separator) >= width - 1
-    and text.lines().any(line => {
-      line.split(separator).any(part => parse_date(unicode.trim(part)) is not none)
-    })
+fn has_swallowed_rows(cells: [Text], separator: csv.Separator) -> Bool {
+  cells.any(text => {
+    text.has('\n')
+      and text.bytes.count(byte => byte == separator) >= cells.size - 1
+      and text.lines().any(line => line.split(separator).any(is_date))
+  })
 }
+
+fn is_date(text: Str) -> Bool { parse_date(unicode.trim(text)) is not none }
 
 fn read_rows<T: Owned>(
   source: Source,
@@ -103,6 +104,8 @@ fn read_rows<T: Owned>(
       problems.push("{source.name}: {problem}")
       return found
     }
+
+    if has_swallowed_rows(reader.row, separator) { problems.push("{source.name}: {stray_quote}") }
 
     while next_filled(edit reader) {
       origin = Origin { file: source.name, line: reader.line }
