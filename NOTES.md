@@ -8,6 +8,22 @@
 - **Which wins in a circle, waiting time or fewer reversals?** The spec asks for both. Here fewer
   reversals win, and waiting time chooses among equally good orders. So the applicant who has waited
   longest can be overtaken, when that spares more people.
+- **Should a tie protect the longest wait?** Here, of orders with equally few reversals, the one wins
+  in which juniors overtake seniors least often. So the longest waiter can be overtaken once, to spare
+  another senior twice. The alternative is to put the longest waiter first whenever there's a tie.
+- **How early can a sign-up be?** Any year is accepted, so a slip such as 0219 for 2019, or an export's
+  1899-12-30 for no date, gives the longest credit of all, with no warning. Given the association's
+  founding date, earlier ones could be refused.
+- **Is there a list of the buildings?** Without one, "Solgaarden" for "Solgården" is another building,
+  and its applicant loses their place among the others. Only the summary's count and choices.csv
+  show it.
+- **Should two names for one member number stop the run?** Here it's a warning, since names change. If
+  it's a mistyped number, two people share one rank and one statement.
+- **Are the CSV files for a spreadsheet or for the new system?** Here member numbers and buildings are
+  written plainly, so a spreadsheet may change a building called 007 or 1-2, or a number of 12 digits
+  or more. A ' in front would prevent that, but an import would keep it.
+- **Should a shared folder be refused for `--out`?** Here an empty folder keeps its permissions. Those
+  who may write in it can't read the result, but can remove or replace its files.
 
 ## Rules that must always hold
 1. I get exactly one rank, and nobody else has it.
@@ -31,7 +47,8 @@
 - These are refused: a member twice on one list, a position that's used twice, a sign-up after the
   changeover, a pause that ends before it begins, a pause for someone who is on no list, and a name or
   a building that's blank or has a control character.
-- A member number with several names gets a warning, and the name from the latest sign-up.
+- A member number with several names gets a warning, and the name from the latest sign-up. Of two on
+  that day, it gets the one that sorts last.
 - Pauses may overlap, and may reach outside the wait. The day of sign-up is credited, and the day of
   the changeover isn't.
 - A list or pauses file may have its columns in any order, and others beside them. Blank rows are

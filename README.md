@@ -22,7 +22,8 @@ CSV files in UTF-8, with commas or semicolons. Dates in them are `2019-03-31`, `
 | `--pauses`, if there are any | `member`, `from`, `to` | Both days are paused. Leave `to` blank if the pause is still going on. |
 
 ## What it writes
-`--out` names a folder that is new or empty. The result appears there whole or not at all.
+`--out` names a folder that is new or empty, inside one that exists. It can't be `.` or a link. The
+result appears there whole or not at all.
 
 | File | Holds |
 |-|-|
@@ -38,7 +39,7 @@ or a file that can't be read, and with 3 if the result can't be written.
 1. **Credited time** is the days from a member's earliest sign-up to the changeover, less paused days.
 2. **A contradiction** is a group in which the lists put everyone before everyone else, as when Anne
    is ahead of Bo, Bo of Cai, and Cai of Anne. It's settled with as few reversals as can be found,
-   and among equals, with longer credited time first.
+   and among equals, so that juniors overtake seniors least often. A senior has more credited time.
    - Up to 12 people get the fewest reversals possible.
    - A larger group starts from its lists, with the longest wait going first wherever they block each
      other. Then one person is moved at a time, until no move helps. That may not be the fewest
@@ -55,9 +56,9 @@ The proofs begin at the rows as they were parsed, and end at the values that the
 from. They cover runs that finish, and don't show that the program never stops with a panic.
 
 **Proved,** from the rows to the people and queues:
-- Each member number on the lists is exactly one applicant, and there are no others.
+- Each member number in those rows is exactly one applicant, and there are no others.
 - Each building has one queue, with just the members that its rows name, once each, in the order of
-  their positions. Which spellings are one building is left to the library's `unicode.name_key`.
+  their positions.
 - An applicant is credited with exactly the days, from their earliest sign-up to the changeover, that
   none of their own pauses covers. They're marked as paused just when one covers the changeover.
 - Seniority goes by credited days, and then by the lower member number.
@@ -83,9 +84,11 @@ only tested.
   of their own, or none, and whoever overtakes them has the same one.
 
 **Only tested:**
-- Parsing the files into rows, and which name a member gets.
-- How few the reversals are, how ties go inside a contradiction, and that the next rank goes to the
-  most senior who is free on the settled lists.
+- Parsing the files into rows without losing any, which spellings are one building, and which name a
+  member gets.
+- The order inside a contradiction: how few the reversals are, that no single move would remove one,
+  and how ties go.
+- That the next rank goes to the most senior who is free on the settled lists.
 - The text of the CSV files, the statements and the summary, and the summary's other counts. All of
   it is compared with a plain model, on generated associations.
 - That a crash or a second run leaves no partial result, and that only its owner can read the result.
