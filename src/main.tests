@@ -288,3 +288,48 @@ test "two ditto marks in another column don't make applicants disappear" with sc
     }
   })
 }
+
+// What the command gives when it refuses its input for these mistakes.
+fn refusal(problems: [Text]) -> CommandResult {
+  CommandResult { exit_code: 1, stderr: problems.map(problem => "onelist: {problem}\n").join("") }
+}
+
+test "a sign-up in an impossible year is refused" with scenarios {
+  with_tool(() => {
+    write_file("lists.csv", "{header}Engen,1,1,Anne,1985-03-01\nHavnen,1,2,Bo,0219-03-31\n")
+    expect run_command("lists.csv --date 2027-02-01 --out out")
+      == refusal(["lists.csv:3: joined is 0219-03-31, but the earliest year allowed is 1927"])
+
+    rows = "Engen,1,1,Anne,30-12-1899\nEngen,2,2,Bo,1927-01-01\nEngen,3,3,Cai,31.12.1926\n"
+    write_file("lists.csv", header + rows)
+    expect run_command("lists.csv --date 2027-02-01 --out out") == refusal([
+      "lists.csv:2: joined is 1899-12-30, but the earliest year allowed is 1927",
+      "lists.csv:4: joined is 1926-12-31, but the earliest year allowed is 1927",
+    ])
+    expect read_file("out/ranks.csv") is none
+  })
+}
+
+test "a pause from an impossible year is refused" with scenarios {
+  with_tool(() => {
+    write_file("lists.csv", "{header}Engen,1,1,Anne,1985-03-01\nHavnen,1,2,Bo,2019-03-31\n")
+    write_file("pauses.csv", "member,from,to\n1,0220-01-01,2020-12-31\n")
+    expect run_command("lists.csv --date 2027-02-01 --out out --pauses pauses.csv")
+      == refusal(["pauses.csv:2: from is 0220-01-01, but the earliest year allowed is 1927"])
+    expect read_file("out/ranks.csv") is none
+  })
+}
+
+test "the earliest year is allowed, and a pause may reach far outside the wait" with scenarios {
+  with_tool(() => {
+    write_file("lists.csv", "{header}Engen,1,1,Anne,1927-01-01\nHavnen,1,2,Bo,2019-03-31\n")
+    write_file("pauses.csv", "member,from,to\n2,1927-01-01,9999-12-31\n")
+    expect run_command("lists.csv --date 2027-02-01 --out out --pauses pauses.csv")
+      == CommandResult {
+        stdout: "Ranked 2 applicants for 2 buildings.\n"
+          + "The old lists allow a common order, so nobody is overtaken.\n",
+      }
+
+    expect rows_of("ranks.csv") == ["1,1,Anne,36556,no,", "2,2,Bo,0,yes,"]
+  })
+}
