@@ -20,6 +20,12 @@ spec fn clash(a: Entry, b: Entry) -> Bool {
   is_for(a, b.building) and (a.member == b.member or a.position == b.position)
 }
 
+// Whether no sign-up or pause begins in a year that's more than 100 below the changeover's.
+pub spec fn have_possible_years(entries: [Entry], pauses: [PauseEntry], changeover: Date) -> Bool {
+  (every entry in entries { changeover.year - entry.joined.year <= 100 })
+    and every pause in pauses { changeover.year - pause.first.year <= 100 }
+}
+
 pub spec fn is_the_register(
   register: Register,
   entries: [Entry],

@@ -26,11 +26,17 @@ pub fn read(lists: [Source], pause_files: [Source], changeover: Date) -> Registe
   claim if records.read_all(lists, pause_files) returns given {
     succeeds
       == (given.problems.is_empty()
-        and faithful.are_consistent(given.entries, given.pauses, changeover))
+        and faithful.are_consistent(given.entries, given.pauses, changeover)
+        and faithful.have_possible_years(given.entries, given.pauses, changeover))
   }
 
   claim if succeeds and records.read_all(lists, pause_files) returns given {
     faithful.is_the_register(result, given.entries, given.pauses, changeover)
+  }
+
+  // Whatever the files hold, nobody is credited with more than a lifetime.
+  claim if succeeds {
+    every one in result.people { one.credited_days <= 101 * 366 }
   }
 
   found = records.read_all(lists, pause_files)
@@ -41,7 +47,9 @@ pub fn read(lists: [Source], pause_files: [Source], changeover: Date) -> Registe
 }
 
 fn join(entries: [Entry], pauses: [PauseEntry], changeover: Date) -> Register {
-  claim succeeds == faithful.are_consistent(entries, pauses, changeover)
+  claim succeeds
+    == (faithful.are_consistent(entries, pauses, changeover)
+      and faithful.have_possible_years(entries, pauses, changeover))
   claim if succeeds {
     faithful.is_the_register(result, entries, pauses, changeover)
   }

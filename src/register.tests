@@ -86,3 +86,41 @@ test "a name or a building with nothing to see is blank" {
   expect problems_in(["{nothing},1,1,Ann,2020-01-01", "A,1,1,{nothing},2020-01-01"])
     == ["lists:2: building is blank", "lists:3: name is blank"]
 }
+
+// A day of the year, in one of the forms that the files may use. It's often the first or the last.
+fn drawn_date(year: Int, edit rng: random.Rng) -> (Date, Text) {
+  (month, day) = [(1, 1), (12, 31), (1 + rng.below(12), 1 + rng.below(28))][rng.below(3)]
+  date = Date.of(year, month, day) else panic("every year has that day")
+  padded = year.zero_pad(4)
+  (date, ["{date}", "{day}-{month}-{padded}", "{day}.{month}.{padded}"][rng.below(3)])
+}
+
+test "each date that's too early has a message, and no other has" (seed: u64) {
+  var rng = random.new(seed), expected = List<Text>()
+  var list = Source { name: "lists", text: "building,position,member,name,joined\n" }
+  var paused = Source { name: "pauses", text: "member,from,to\n" }
+  year = each(50, 101, 2027, 2100, 9999)
+  for member in 0..4 {
+    for column in ["joined", "from"] {
+      years_ago = min([1, 99, 100, 101, 1 + rng.below(year)][rng.below(5)], year)
+      (date, written) = drawn_date(year - years_ago, edit rng)
+      edit file = if column == "joined" { list } else { paused }
+      file.text.add(
+        if column == "joined" {
+          "B{member % 2},{member},{member},N,{written}\n"
+        } else {
+          "{member},{written},\n"
+        }
+      )
+      if years_ago > 100 {
+        expected.push(
+          "{file.name}:{member + 2}: {column} is {date}, but the earliest year allowed is {year - 100}"
+        )
+      }
+    }
+  }
+
+  var problems = List<Text>()
+  _ = read([list], [paused], drawn_date(year, edit rng).0) catch e { problems = e.problems }
+  expect problems.sorted() == expected.sorted()
+}
