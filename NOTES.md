@@ -11,9 +11,6 @@
 - **Should a tie protect the longest wait?** Here, of orders with equally few reversals, the one wins
   in which juniors overtake seniors least often. So the longest waiter can be overtaken once, to spare
   another senior twice. The alternative is to put the longest waiter first whenever there's a tie.
-- **How early can a sign-up be?** Any year is accepted, so a slip such as 0219 for 2019, or an export's
-  1899-12-30 for no date, gives the longest credit of all, with no warning. Given the association's
-  founding date, earlier ones could be refused.
 - **Is there a list of the buildings?** Without one, "Solgaarden" for "Solgården" is another building,
   and its applicant loses their place among the others. Only the summary's count and choices.csv
   show it.
@@ -34,6 +31,7 @@
 6. I'm credited with every day that I waited and wasn't paused, and with no other.
 7. A run leaves a whole result or none, and never writes over an earlier one.
 8. Once all who stood ahead of me have their ranks, nobody with less credited time gets one before me.
+9. No result is written from a sign-up or a pause that begins before the earliest year allowed.
 
 ## Other rules
 - A member number is digits, and leading zeros don't count: 007 and 7 are one member, written as 7.
@@ -56,7 +54,8 @@
 - A cell in another column may have several lines. But if it also has as many separators as a row, and
   a date as one of its parts, it's refused, since a stray quote has probably swallowed other rows.
 - One run lists every row that can't be read, but broken CSV, such as a misplaced quote, is the last
-  mistake listed for its file. Clashes between rows are only looked for once all of them can be read.
+  mistake listed for its file. Once all rows can be read, one run lists every clash between rows and
+  every date that's too early.
 - The CSV files use the first list's separator and begin with a byte-order mark. A cell that a
   spreadsheet would run as a formula gets a ' in front.
 - The result holds personal data, so only the user who ran the command can read it. An empty folder

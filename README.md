@@ -21,6 +21,10 @@ CSV files in UTF-8, with commas or semicolons. Dates in them are `2019-03-31`, `
 | The lists, in one file or several | `building`, `position`, `member`, `name`, `joined` | The lowest position is the front of the queue. |
 | `--pauses`, if there are any | `member`, `from`, `to` | Both days are paused. Leave `to` blank if the pause is still going on. |
 
+A `joined`, or a pause's `from`, is refused if its year is more than 100 below the changeover's. So
+for any changeover in 2027, the earliest date is 1927-01-01. A wrong date inside that limit, such as
+1970-01-01, can't be noticed. A pause may begin before the sign-up, and end as late as 9999-12-31.
+
 ## What it writes
 `--out` names a folder that is new or empty, inside one that exists. It can't be `.` or a link. The
 result appears there whole or not at all.
@@ -63,7 +67,9 @@ from. They cover runs that finish, and don't show that the program never stops w
   none of their own pauses covers. They're marked as paused just when one covers the changeover.
 - Seniority goes by credited days, and then by the lower member number.
 - Rows that could be parsed are refused just when a list has a member or a position twice, a sign-up
-  is after the changeover, or a pause is for someone who is on no list.
+  is after the changeover, a sign-up or a pause begins before the earliest year allowed, or a pause is
+  for someone who is on no list.
+- Nobody is credited with more than 101 years of 366 days.
 
 **Checked on every run, before anything is written.** It's proved that a ranking which passes the
 checks keeps these rules. One that failed would stop the program. That the search always passes is

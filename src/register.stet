@@ -64,6 +64,7 @@ fn join(entries: [Entry], pauses: [PauseEntry], changeover: Date) -> Register {
 
   proof sound_lists_are_consistent(old_lists, entries, changeover)
   problems += pause_problems(pauses, entries)
+  problems += year_problems(entries, pauses, changeover)
   if not problems.is_empty() { fail BadInput { problems } }
 
   people = people_of(entries, pauses, changeover)
@@ -166,6 +167,23 @@ fn pause_problems(pauses: [PauseEntry], entries: [Entry]) -> List<Text> {
   pauses
     .filter(pause => not members.has(pause.member))
     .map(pause => "{pause.origin}: member {pause.member} isn't on any list")
+}
+
+// An earlier date is a slip, such as 0219 for 2019, or an export's 1899-12-30 for no date.
+const max_years_back = 100
+
+fn year_problems(entries: [Entry], pauses: [PauseEntry], changeover: Date) -> List<Text> {
+  claim result.is_empty() == faithful.have_possible_years(entries, pauses, changeover)
+
+  earliest = changeover.year - max_years_back
+  rule = "the earliest year allowed is {earliest}"
+  in_lists = entries
+    .filter(entry => entry.joined.year < earliest)
+    .map(entry => "{entry.origin}: joined is {entry.joined}, but {rule}")
+  in_pauses = pauses
+    .filter(pause => pause.first.year < earliest)
+    .map(pause => "{pause.origin}: from is {pause.first}, but {rule}")
+  in_lists + in_pauses
 }
 
 fn people_of(entries: [Entry], pauses: [PauseEntry], changeover: Date) -> List<Person> {
