@@ -26,13 +26,20 @@ pub data Entry {
 pub data PauseEntry { origin: Origin, member: Int, first: Date, last: Date? }
 
 // The rows that could be read, and a line for each mistake.
-pub data Rows { entries: List<Entry>, pauses: List<PauseEntry>, problems: List<Text> }
+pub data Rows {
+  entries: List<Entry>,
+  pauses: List<PauseEntry>,
+  buildings: List<Text>,
+  problems: List<Text>,
+}
 
-pub fn read_all(lists: [Source], pause_files: [Source]) -> Rows {
+pub fn read_all(lists: [Source], pause_files: [Source], building_files: [Source] = []) -> Rows {
   var problems = List<Text>(), entries = List<Entry>(), pauses = List<PauseEntry>()
+  var buildings = List<Text>()
   for source in lists { entries += read_entries(source, edit problems) }
   for source in pause_files { pauses += read_pauses(source, edit problems) }
-  Rows { entries, pauses, problems }
+  for source in building_files { buildings += read_buildings(source, lists[0], edit problems) }
+  Rows { entries, pauses, buildings, problems }
 }
 
 const list_columns: List<Text> = ["building", "position", "member", "name", "joined"]
@@ -40,9 +47,9 @@ const list_columns: List<Text> = ["building", "position", "member", "name", "joi
 pub fn list_separator(list: Source) -> csv.Separator { find_separator(list.text, list_columns) }
 
 fn read_entries(source: Source, edit problems: List<Text>) -> List<Entry> {
-  read_rows(source, list_columns, edit problems, (origin, row) => Entry {
+  read_rows(source, list_columns, list_separator(source), edit problems, (origin, row) => Entry {
     origin,
-    building: as_seen(label(row, "building")),
+    building: building_name(row),
     position: number(row, "position"),
     member: number(row, "member"),
     name: label(row, "name"),
@@ -51,7 +58,8 @@ fn read_entries(source: Source, edit problems: List<Text>) -> List<Entry> {
 }
 
 fn read_pauses(source: Source, edit problems: List<Text>) -> List<PauseEntry> {
-  read_rows(source, ["member", "from", "to"], edit problems, (origin, row) => {
+  columns: List<Text> = ["member", "from", "to"]
+  read_rows(source, columns, find_separator(source.text, columns), edit problems, (origin, row) => {
     member = number(row, "member")
     first = date(row, "from")
     last: Date? = if cell(row, "to").is_empty() { none } else { date(row, "to") }
@@ -61,6 +69,14 @@ fn read_pauses(source: Source, edit problems: List<Text>) -> List<PauseEntry> {
 
     PauseEntry { origin, member, first, last }
   })
+}
+
+// A header of one column doesn't show the file's separator, so then it's the first list's.
+fn read_buildings(source: Source, first_list: Source, edit problems: List<Text>) -> List<Text> {
+  columns: List<Text> = ["building"]
+  own = find_separator(source.text, columns)
+  separator = if header_with(own, source.text).size == 1 { list_separator(first_list) } else { own }
+  read_rows(source, columns, separator, edit problems, (_, row) => building_name(row))
 }
 
 type Mistake { message: Text }
@@ -93,10 +109,10 @@ fn is_date(text: Str) -> Bool { parse_date(unicode.trim(text)) is not none }
 fn read_rows<T: Owned>(
   source: Source,
   columns: [Text],
+  separator: csv.Separator,
   edit problems: List<Text>,
   read_row: fn(Origin, Row) -> T fails Mistake,
 ) -> List<T> {
-  separator = find_separator(source.text, columns)
   var found = List<T>(), reader = csv.reader(source.text, separator)
   {
     header = read_header(edit reader)
@@ -128,10 +144,15 @@ fn read_rows<T: Owned>(
 fn find_separator(text: Str, columns: [Text]) -> csv.Separator {
   candidates: List<csv.Separator> = [csv.guess_separator(text), ',', ';']
   candidates.max_by(separator => {
-    var reader = csv.reader(text, separator)
-    header = read_header(edit reader) catch _ { return 0 }
+    header = header_with(separator, text)
     columns.count(column => header.has(column))
   }) else panic("there are candidates")
+}
+
+// The header as this separator splits it. It has no columns if that makes it broken CSV.
+fn header_with(separator: csv.Separator, text: Str) -> List<Text> {
+  var reader = csv.reader(text, separator)
+  read_header(edit reader) catch _ { [] }
 }
 
 fn read_header(edit reader: csv.Reader) -> List<Text> {
@@ -171,6 +192,8 @@ fn label(row: Row, column: Str) -> Text {
   if is_blank(text) { fail Mistake { message: "{column} is blank" } }
   text
 }
+
+fn building_name(row: Row) -> Text { as_seen(label(row, "building")) }
 
 fn is_blank(text: Text) -> Bool { as_seen(text).is_empty() }
 

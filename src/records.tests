@@ -60,6 +60,10 @@ test "a pause may be open, but can't run backward" {
 // blank rows anywhere.
 fn exported(cells: [List<Text>], edit rng: random.Rng) -> Text {
   separator = [",", ";"][rng.below(2)]
+  exported_with(separator, cells, edit rng)
+}
+
+fn exported_with(separator: Str, cells: [List<Text>], edit rng: random.Rng) -> Text {
   others = ["", "Note", "note", "a, b, c, d, e, f, g, h, i, j", "a;b;c;d;e;f;g;h;i;j", "x\n\"y\""]
   var columns = List.filled_by(cells[0].size + rng.below(4), at => at)
   rng.shuffle(edit columns)
@@ -184,4 +188,43 @@ test "whatever the notes hold, no row is lost without a message" (seed: u64) {
   expect lists.entries.size == 4 or not lists.problems.is_empty()
   expect pauses.pauses.size == 4 or not pauses.problems.is_empty()
   if notes.all(note => kinds[..3].has(note)) { expect lists.problems + pauses.problems == [] }
+}
+
+// Reads a buildings file beside a first list that has this separator, and a second that hasn't.
+fn with_buildings(text: Str, separator: Str) -> Rows {
+  lists = [separator, "\t"].map(one => Source { name: "list", text: header.replace(",", one) })
+  read_all(lists, [], [Source { name: "in", text }])
+}
+
+test "a buildings file of one column has the first list's separator" {
+  expect with_buildings("building\nAfd. 12, Engen\n;\n", ";").buildings == ["Afd. 12, Engen"]
+  expect with_buildings("building\nEngen; syd\n,\n", ",").buildings == ["Engen; syd"]
+  expect with_buildings("building\nAfd. 12, Engen\n", ",").problems
+    == ["in:2: a row has a different number of cells than the header"]
+}
+
+test "a buildings file of several columns has its own separator" {
+  text = each("flats;building\n4;Afd. 12, Engen\n", "building,flats\n\"Afd. 12, Engen\",4\n")
+  found = with_buildings(text, each(",", ";"))
+  expect found.buildings == ["Afd. 12, Engen"] and found.problems == []
+}
+
+test "a bad header or row in a buildings file is a mistake" {
+  expect with_buildings(each("", "Engen\nHavnen\n", "name;flats\n"), ",").problems
+    == ["in: the header lacks building"]
+  expect with_buildings("building;Building\n", ",").problems == ["in: the header repeats building"]
+  expect with_buildings("building,flats\n,4\nEngen\n\"A\nB\",4\nHavnen,4\n", ",").problems == [
+    "in:2: building is blank",
+    "in:3: a row has a different number of cells than the header",
+    "in:4: building has a line break or another control character",
+  ]
+}
+
+test "a buildings file's layout doesn't change what's read from it" (seed: u64) {
+  var rng = random.new(seed)
+  cells: List<List<Text>> = [["Building"], ["Afd. 12, Engen"], ["Engen; syd"], ["\"Havnen\""]]
+  separator = each(",", ";")
+  found = with_buildings(exported_with(separator, cells, edit rng), separator)
+  expect found.problems == []
+  expect found.buildings == ["Afd. 12, Engen", "Engen; syd", "\"Havnen\""]
 }
