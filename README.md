@@ -4,7 +4,8 @@
 people's relative places where the old lists allow it, and names everyone who gets overtaken.
 
     stet build
-    tmp/main example/lists.csv --pauses example/pauses.csv --date 2027-02-01 --out tmp/result
+    tmp/main example/lists.csv --pauses example/pauses.csv --buildings example/buildings.csv \
+      --date 2027-02-01 --out tmp/result
 
 prints
 
@@ -20,6 +21,13 @@ CSV files in UTF-8, with commas or semicolons. Dates in them are `2019-03-31`, `
 |-|-|-|
 | The lists, in one file or several | `building`, `position`, `member`, `name`, `joined` | The lowest position is the front of the queue. |
 | `--pauses`, if there are any | `member`, `from`, `to` | Both days are paused. Leave `to` blank if the pause is still going on. |
+| `--buildings`, which is recommended | `building` | All the association's buildings. A list row for any other is refused. |
+
+**Give `--buildings`.** Without it, a misspelled name, such as Solgaarden for Solgården, is another
+building, so its applicant can be overtaken without being told. The option only refuses, and changes
+no spelling, count or rank. If it's repeated, all its files count together. A file whose header has
+just one column is read with the first list's separator, so beside a semicolon list, `Afd. 12, Engen`
+needs no quotes.
 
 A `joined`, or a pause's `from`, is refused if its year is more than 100 below the changeover's. So
 for any changeover in 2027, the earliest date is 1927-01-01. A wrong date inside that limit, such as
@@ -67,8 +75,9 @@ from. They cover runs that finish, and don't show that the program never stops w
   none of their own pauses covers. They're marked as paused just when one covers the changeover.
 - Seniority goes by credited days, and then by the lower member number.
 - Rows that could be parsed are refused just when a list has a member or a position twice, a sign-up
-  is after the changeover, a sign-up or a pause begins before the earliest year allowed, or a pause is
-  for someone who is on no list.
+  is after the changeover, a sign-up or a pause begins before the earliest year allowed, a pause is
+  for someone who is on no list, or `--buildings` is given and a row's building isn't among them.
+- With `--buildings`, there's no queue for a building that isn't among them.
 - Nobody is credited with more than 101 years of 366 days.
 
 **Checked on every run, before anything is written.** It's proved that a ranking which passes the
@@ -92,6 +101,8 @@ only tested.
 **Only tested:**
 - Parsing the files into rows without losing any, which spellings are one building, and which name a
   member gets.
+- That a refusal lists every too-early date and unknown building, and that `--buildings` changes
+  nothing in a result.
 - The order inside a contradiction: how few the reversals are, that no single move would remove one,
   and how ties go.
 - That the next rank goes to the most senior who is free on the settled lists.

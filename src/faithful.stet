@@ -26,6 +26,13 @@ pub spec fn have_possible_years(entries: [Entry], pauses: [PauseEntry], changeov
     and every pause in pauses { changeover.year - pause.first.year <= 100 }
 }
 
+// Whether each entry is for one of these buildings.
+pub spec fn are_listed(entries: [Entry], buildings: [Text]) -> Bool {
+  every entry in entries {
+    any name in buildings { is_for(entry, name) }
+  }
+}
+
 pub spec fn is_the_register(
   register: Register,
   entries: [Entry],

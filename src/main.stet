@@ -1,4 +1,4 @@
-// onelist LIST... --date DATE --out FOLDER [--pauses FILE]
+// onelist LIST... --date DATE --out FOLDER [--pauses FILE] [--buildings FILE]
 import cli
 import csv
 import file_trees
@@ -14,16 +14,21 @@ import ./tables { Sheet }
 
 // Converts the buildings' waiting lists into one seniority order.
 data Options {
-  lists: Lists,            // CSV files with the columns building, position, member, name and joined
+  lists: Lists,  // CSV files with the columns building, position, member, name and joined
   pauses: List<cli.File>,  // a CSV file with the columns member, from and to
-  date: Date,              // the day of the changeover, such as 2027-02-01
-  out: cli.File,           // the folder to create for the result
+  buildings: List<cli.File>,  // a CSV file with the column building, which names them all
+  date: Date,  // the day of the changeover, such as 2027-02-01
+  out: cli.File,  // the folder to create for the result
 }
 
 type Lists = List<cli.File> where it.size > 0
 
 Options is cli.Cli {
-  lists as "LIST", pauses as "--pauses FILE", date as "--date DATE", out as "--out FOLDER"
+  lists as "LIST",
+  pauses as "--pauses FILE",
+  buildings as "--buildings FILE",
+  date as "--date DATE",
+  out as "--out FOLDER"
 }
 
 fn read_source(file: cli.File) -> Source {
@@ -54,12 +59,16 @@ fn complain(message: Str) { io.print_error("onelist: {message}") }
 
 fn main() -> u8 {
   options = cli.read<Options>("onelist") catch e { return cli.report(e) }
-  (lists, pauses) = (options.lists.map(read_source), options.pauses.map(read_source)) catch e {
+  (lists, pauses, buildings) = (
+    options.lists.map(read_source),
+    options.pauses.map(read_source),
+    options.buildings.map(read_source),
+  ) catch e {
     complain(e.unquoted())
     return 2
   }
 
-  input = register.read(lists, pauses, options.date) catch e {
+  input = register.read(lists, pauses, buildings, options.date) catch e {
     for problem in e.problems { complain(problem) }
     return 1
   }

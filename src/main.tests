@@ -218,12 +218,12 @@ fn statement_of(member: Int) -> Text {
 }
 
 // The model doesn't search, so it takes the order from ranks.csv and works out all the rest.
-fn expect_as_modeled(association: Association) {
+fn expect_as_modeled(association: Association, options: Str = "") {
   write_file("lists.csv", association.list_files[0])
   write_file("more.csv", association.list_files[1])
   write_file("pauses.csv", association.pause_files[0])
   write_file("more-pauses.csv", association.pause_files[1])
-  outcome = run_command("more.csv {command} --pauses pauses.csv --pauses more-pauses.csv")
+  outcome = run_command("more.csv {command} --pauses pauses.csv --pauses more-pauses.csv {options}")
   expect outcome.exit_code == 0
 
   order = rows_of("ranks.csv").map(row => association.applicant_in(row))
@@ -331,5 +331,81 @@ test "the earliest year is allowed, and a pause may reach far outside the wait" 
       }
 
     expect rows_of("ranks.csv") == ["1,1,Anne,36556,no,", "2,2,Bo,0,yes,"]
+  })
+}
+
+const misspelled = """
+  building,position,member,name,joined
+  Solgården,1,1,Anne,2015-03-01
+  Solgaarden,2,2,Bo,2016-03-31
+  Solgården,3,3,Cai,2010-03-31
+  """
+
+test "a misspelled building is refused with --buildings, and is another without" with scenarios {
+  with_tool(() => {
+    write_file("lists.csv", misspelled)
+    write_file("buildings.csv", "building\nSolgården\nEngen\n")
+    expect run_command("{command} --buildings buildings.csv")
+      == refusal([`lists.csv:3: building "Solgaarden" isn't in any buildings file`])
+    expect read_file("out/ranks.csv") is none
+
+    expect run_command(command) == CommandResult {
+      stdout: "Ranked 3 applicants for 2 buildings.\n"
+        + "The old lists allow a common order, so nobody is overtaken.\n",
+    }
+  })
+}
+
+test "buildings files count together, and change no spelling or count" with scenarios {
+  with_tool(() => {
+    write_file(
+      "lists.csv",
+      """
+        building;position;member;name;joined
+        Afd. 12, Engen;1;1;Anne;01-03-2015
+        Afd. 12, Engen;2;2;Bo;31-03-2016
+        Solgården;1;2;Bo;31-03-2016
+        Solgården;2;1;Anne;01-03-2017
+        """,
+    )
+    write_file("buildings.csv", "building\nAfd. 12,  Engen\n\nHavnen\n")
+    write_file("more.csv", "flats,building\n40,SOLGÅRDEN\n12,Havnen\n")
+    expect run_command("{command} --buildings buildings.csv --buildings more.csv")
+      == CommandResult {
+        stdout: "Ranked 2 applicants for 2 buildings.\nSettled 1 contradiction among 2 applicants.\n"
+          + "1 applicant is overtaken, in 1 reversal. See reversals.csv.\n",
+      }
+
+    expect rows_of("reversals.csv") == ["Solgården;2;Bo;1;Anne;1"]
+  })
+}
+
+test "a buildings file with only a header allows no building" with scenarios {
+  with_tool(() => {
+    write_file("lists.csv", "{header}Engen,1,1,Anne,2015-03-01\n")
+    write_file("buildings.csv", "building\n")
+    expect run_command("{command} --buildings buildings.csv")
+      == refusal([`lists.csv:2: building "Engen" isn't in any buildings file`])
+  })
+}
+
+test "a buildings file that's missing or has a mistake stops the run" with scenarios {
+  with_tool(() => {
+    expect run_command("{command} --buildings buildings.csv")
+      == CommandResult { exit_code: 2, stderr: "onelist: buildings.csv: no such file or folder\n" }
+
+    write_file("buildings.csv", "Engen\nHavnen\nSolgården\n")
+    expect run_command("{command} --buildings buildings.csv")
+      == refusal(["buildings.csv: the header lacks building"])
+    expect read_file("out/ranks.csv") is none
+  })
+}
+
+test "with its buildings listed, an association still agrees with the model" (seed: u64)
+    with scenarios {
+  with_tool(() => {
+    write_file("buildings.csv", "building\nb5\nb4\nb3\nb2\nb1\nb0\nB0\n")
+    association = model.association(seed, random_queues(seed, 20, 5, 12))
+    expect_as_modeled(association, "--buildings buildings.csv")
   })
 }

@@ -22,15 +22,22 @@ pub data Register { changeover: Date, people: List<Person>, buildings: List<Text
 
 pub data BadInput { problems: List<Text> }
 
-pub fn read(lists: [Source], pause_files: [Source], changeover: Date) -> Register {
-  claim if records.read_all(lists, pause_files) returns given {
+// With no `building_files`, any building is allowed.
+pub fn read(
+  lists: [Source],
+  pause_files: [Source],
+  building_files: [Source],
+  changeover: Date,
+) -> Register {
+  claim if records.read_all(lists, pause_files, building_files) returns given {
     succeeds
       == (given.problems.is_empty()
         and faithful.are_consistent(given.entries, given.pauses, changeover)
-        and faithful.have_possible_years(given.entries, given.pauses, changeover))
+        and faithful.have_possible_years(given.entries, given.pauses, changeover)
+        and (building_files.is_empty() or faithful.are_listed(given.entries, given.buildings)))
   }
 
-  claim if succeeds and records.read_all(lists, pause_files) returns given {
+  claim if succeeds and records.read_all(lists, pause_files, building_files) returns given {
     faithful.is_the_register(result, given.entries, given.pauses, changeover)
   }
 
@@ -39,17 +46,31 @@ pub fn read(lists: [Source], pause_files: [Source], changeover: Date) -> Registe
     every one in result.people { one.credited_days <= 101 * 366 }
   }
 
-  found = records.read_all(lists, pause_files)
+  // Once the office has said which buildings it has, there's no queue for any other.
+  claim if succeeds and records.read_all(lists, pause_files, building_files) returns given {
+    building_files.is_empty() or every name in result.buildings {
+      any listed in given.buildings { unicode.name_key(listed) == unicode.name_key(name) }
+    }
+  }
+
+  found = records.read_all(lists, pause_files, building_files)
 
   // The checks across rows would be misled by the rows that are missing.
   if not found.problems.is_empty() { fail BadInput { problems: found.problems } }
-  join(found.entries, found.pauses, changeover)
+  listed: [Text]? = if building_files.is_empty() { none } else { found.buildings }
+  register = join(found.entries, found.pauses, listed, changeover)
+  prove every one in register.people { one.credited_days <= 101 * 366 } by {
+    credit_is_limited(one, found.entries, found.pauses, changeover)
+  }
+
+  register
 }
 
-fn join(entries: [Entry], pauses: [PauseEntry], changeover: Date) -> Register {
+fn join(entries: [Entry], pauses: [PauseEntry], listed: [Text]?, changeover: Date) -> Register {
   claim succeeds
     == (faithful.are_consistent(entries, pauses, changeover)
-      and faithful.have_possible_years(entries, pauses, changeover))
+      and faithful.have_possible_years(entries, pauses, changeover)
+      and if listed is some(names) { faithful.are_listed(entries, names) })
   claim if succeeds {
     faithful.is_the_register(result, entries, pauses, changeover)
   }
@@ -65,6 +86,7 @@ fn join(entries: [Entry], pauses: [PauseEntry], changeover: Date) -> Register {
   proof sound_lists_are_consistent(old_lists, entries, changeover)
   problems += pause_problems(pauses, entries)
   problems += year_problems(entries, pauses, changeover)
+  if listed is some(names) { problems += building_problems(entries, names) }
   if not problems.is_empty() { fail BadInput { problems } }
 
   people = people_of(entries, pauses, changeover)
@@ -184,6 +206,15 @@ fn year_problems(entries: [Entry], pauses: [PauseEntry], changeover: Date) -> Li
     .filter(pause => pause.first.year < earliest)
     .map(pause => "{pause.origin}: from is {pause.first}, but {rule}")
   in_lists + in_pauses
+}
+
+fn building_problems(entries: [Entry], listed: [Text]) -> List<Text> {
+  claim result.is_empty() == faithful.are_listed(entries, listed)
+
+  keys = Set.of(listed.map(name => unicode.name_key(name)))
+  entries
+    .filter(entry => not keys.has(unicode.name_key(entry.building)))
+    .map(entry => "{entry.origin}: building \"{entry.building}\" isn't in any buildings file")
 }
 
 fn people_of(entries: [Entry], pauses: [PauseEntry], changeover: Date) -> List<Person> {

@@ -1,13 +1,15 @@
 import random
 
-fn register_of(lines: [Text], pauses: [Text] = []) -> Register {
+// Each of `buildings` gets a file of its own.
+fn register_of(lines: [Text], pauses: [Text] = [], buildings: [Text] = []) -> Register {
   list = Source { name: "lists", text: "building,position,member,name,joined\n" + lines.join("\n") }
   paused = Source { name: "pauses", text: "member,from,to\n" + pauses.join("\n") }
-  read([list], [paused], Date { year: 2027, month: 1, day: 31 })
+  building_files = buildings.map(name => Source { name: "buildings", text: "building\n{name}" })
+  read([list], [paused], building_files, Date { year: 2027, month: 1, day: 31 })
 }
 
-fn problems_in(lines: [Text], pauses: [Text] = []) -> List<Text> {
-  _ = register_of(lines, pauses) catch e { return e.problems }
+fn problems_in(lines: [Text], pauses: [Text] = [], buildings: [Text] = []) -> List<Text> {
+  _ = register_of(lines, pauses, buildings) catch e { return e.problems }
   []
 }
 
@@ -121,6 +123,48 @@ test "each date that's too early has a message, and no other has" (seed: u64) {
   }
 
   var problems = List<Text>()
-  _ = read([list], [paused], drawn_date(year, edit rng).0) catch e { problems = e.problems }
+  _ = read([list], [paused], [], drawn_date(year, edit rng).0) catch e { problems = e.problems }
   expect problems.sorted() == expected.sorted()
+}
+
+test "a row is refused just when no listed building's name reads the same" (seed: u64) {
+  // Each building as the lists have it, and as the office does.
+  names = [
+    ("Blok A", "BLOK a"),
+    ("Blok A 1", "blok a 1"),
+    ("Blok A1", "Blok A1"),
+    ("Blok Å", "Blok a\u{30a}"),
+  ]
+  var rng = random.new(seed), listed: List<Text> = ["Havnen"], known = Set<Int>()
+  for _ in 0..rng.below(10) {
+    at = rng.below(names.size)
+    known.add(at)
+    listed.push(pasted(names[at].1.words().list(), edit rng))
+  }
+
+  var lines = List<Text>(), expected = List<Text>()
+  for member in 0..6 {
+    at = rng.below(names.size)
+    lines.push("{pasted(names[at].0.words().list(), edit rng)},{member},{member},N,2020-01-01")
+    if not known.has(at) {
+      expected.push("lists:{member + 2}: building \"{names[at].0}\" isn't in any buildings file")
+    }
+  }
+
+  expect problems_in(lines, buildings: listed) == expected
+  if expected.is_empty() {
+    expect register_of(lines, buildings: listed) == register_of(lines)
+  }
+}
+
+test "one run lists the clashes, the early dates and the unknown buildings" {
+  lines: List<Text> = ["A,1,1,Ann,0219-01-01", "A,1,2,Bo,2020-01-01", "B,1,1,Ann,1899-12-30"]
+  expect problems_in(lines, ["9,0220-01-01,"], ["A"]) == [
+    "lists:3: position 1 in A is already taken, at lists:2",
+    "pauses:2: member 9 isn't on any list",
+    "lists:2: joined is 0219-01-01, but the earliest year allowed is 1927",
+    "lists:4: joined is 1899-12-30, but the earliest year allowed is 1927",
+    "pauses:2: from is 0220-01-01, but the earliest year allowed is 1927",
+    `lists:4: building "B" isn't in any buildings file`,
+  ]
 }

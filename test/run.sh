@@ -52,6 +52,15 @@ expect_exit 1 "$PROGRAM" lists.csv --date 2019-02-01 --out early
 expect_text err 'lists.csv:2: joined is after the changeover'
 test ! -e early
 
+printf 'building\nEngen\n' > buildings.csv
+expect_exit 1 "$PROGRAM" lists.csv --buildings buildings.csv --date 2027-02-01 --out listed
+expect_text err 'lists.csv:4: building "Havnen"'
+test ! -e listed
+
+echo Havnen >> buildings.csv
+expect_exit 0 "$PROGRAM" lists.csv --buildings buildings.csv --date 2027-02-01 --out listed
+diff -r result listed
+
 expect_exit 2 "$PROGRAM" missing --date 2027-02-01 --out other
 expect_text err 'no such file or folder'
 

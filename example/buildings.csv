@@ -1,0 +1,4 @@
+building
+Engen
+Havnen
+Solgården
