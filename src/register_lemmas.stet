@@ -58,7 +58,4 @@ proof fn credit_is_limited(one: Person, entries: [Entry], pauses: [PauseEntry], 
   require faithful.is_credited(one, entries, pauses, changeover)
   require faithful.have_possible_years(entries, pauses, changeover)
   claim one.credited_days <= 101 * 366
-
-  prove changeover.year - one.joined.year <= 100
-  prove changeover.day_number() - one.joined.day_number() <= 101 * 366
 }
