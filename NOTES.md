@@ -1,7 +1,10 @@
 # Notes
 
 ## Open questions about the spec
-None.
+- No statement says who else is protected, but a reader can sometimes work it out. Whoever overtakes a
+  place that gave way holds a protected place somewhere, and so does the other one in a contradiction
+  of two, if I hold none and am told that protected places were honoured first. Is that acceptable?
+  For now the statements still give every overtaker's member number.
 
 ## Rules that must always hold
 1. I get exactly one rank, and nobody else has it.
@@ -15,22 +18,28 @@ None.
 9. No result is written from a sign-up or a pause that begins before the earliest year allowed.
 10. With `--buildings`, nobody is placed in a building that the office didn't list.
 11. `--buildings` and the limit on years only refuse. They never change a spelling, a count or a rank.
+12. If my place was promised, or is reported as kept, nobody overtakes me in that building.
+13. If my front place gives way, I'm overtaken there only by those whom promises and earlier turns had
+    bound to rank before me.
+
+Rules 1 to 11 hold with `--promises` and `--front` too.
 
 ## Other rules
 - A member number is digits, and leading zeros don't count: 007 and 7 are one member, written as 7.
 - A pause only removes credited days: a paused member keeps their old places and gets a rank. The wait
   starts at the member's earliest sign-up for any building.
-- In a circle, fewer reversals win over waiting time, so the longest waiter can be overtaken when that
-  spares more people. Of orders with equally few, the one wins in which juniors overtake seniors least
-  often, so the longest waiter can also be overtaken once to spare another senior twice.
+- In a circle, protected places come first. Then fewer reversals win over waiting time, so the longest
+  waiter can be overtaken when that spares more people. Of orders with equally few, the one wins in
+  which juniors overtake seniors least often, so the longest waiter can also be overtaken once to
+  spare another senior twice.
 - Equal credited time is decided by the lower member number. The order of rows and files never
   changes a rank.
 - A reversal is one pair in one building, so a pair that's reversed in two buildings counts twice.
 - Contradictions are numbered in the order of their most senior members, and not by rank.
 - Building names that differ only in case, in the kind or number of spaces between words, or in
   invisible characters are one building. It's spelled as in its front row, with single plain spaces.
-  A buildings file's names match in the same way, and its spelling is never used.
-- Positions may have gaps. The result counts places from 1 without them.
+  The names in a buildings or promises file match in the same way, and their spelling is never used.
+- Positions may have gaps. The result and `--front` count places from 1 without them.
 - These are refused: a member twice on one list, a position that's used twice, a sign-up after the
   changeover, a pause that ends before it begins, a pause for someone who is on no list, and a name or
   a building that's blank or has a control character.
@@ -38,20 +47,28 @@ None.
   on that day, it gets the one that sorts last.
 - Pauses may overlap, and may reach outside the wait. The day of sign-up is credited, and the day of
   the changeover isn't.
-- A list, pauses or buildings file may have its columns in any order, and others beside them. Blank
-  rows are skipped.
+- A list, pauses, buildings or promises file may have its columns in any order, and others beside
+  them. Blank rows are skipped.
 - A building may be given twice in the buildings files, or have no applicants. A file with only a
   header allows no building.
 - A cell in another column may have several lines. But if it also has as many separators as a row, and
   a date as one of its parts, it's refused, since a stray quote has probably swallowed other rows.
+  A promise has no date, so in a promises file it's a number as one of the parts that gets it refused.
 - One run lists every row that can't be read, but broken CSV, such as a misplaced quote, is the last
   mistake listed for its file. Once all rows can be read, one run lists every clash between rows,
-  every date that's too early and every row with an unknown building.
+  every date that's too early, every row with an unknown building and every promise whose member isn't
+  on that list.
+- A repeated promise counts once, and a circle of promises names its first row. The circle has no
+  promise to spare: without any one of them, the others in it could all be kept.
+- A promises file with only a header protects nothing, but still gives `protections.csv` and the
+  summary's last line. That line counts promises among the kept places.
+- A statement says that protected places were honoured first if the applicant is overtaken and anyone
+  in their contradiction holds one, in any building, even the applicant, and even if it gave way.
 - The CSV files use the first list's separator and begin with a byte-order mark. A cell that a
   spreadsheet would run as a formula gets a ' in front.
 - The CSV files are for the new system, so member numbers and buildings are written plainly, though a
   spreadsheet may change a building called 007 or 1-2, or a number of 12 digits or more.
 - The result holds personal data, so only the user who ran the command can read it. An empty folder
-  that was made beforehand keeps its permissions, so others may see the names and sizes of the three
+  that was made beforehand keeps its permissions, so others may see the names and sizes of the
   CSV files there, but not what they hold, or who has a statement. Those who may write in it can
   remove or replace the files.
