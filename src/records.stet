@@ -25,21 +25,30 @@ pub data Entry {
 
 pub data PauseEntry { origin: Origin, member: Int, first: Date, last: Date? }
 
+pub data PromiseEntry { origin: Origin, member: Int, building: Text }
+
 // The rows that could be read, and a line for each mistake.
 pub data Rows {
   entries: List<Entry>,
   pauses: List<PauseEntry>,
   buildings: List<Text>,
+  promises: List<PromiseEntry>,
   problems: List<Text>,
 }
 
-pub fn read_all(lists: [Source], pause_files: [Source], building_files: [Source] = []) -> Rows {
+pub fn read_all(
+  lists: [Source],
+  pause_files: [Source],
+  building_files: [Source] = [],
+  promise_files: [Source] = [],
+) -> Rows {
   var problems = List<Text>(), entries = List<Entry>(), pauses = List<PauseEntry>()
-  var buildings = List<Text>()
+  var buildings = List<Text>(), promises = List<PromiseEntry>()
   for source in lists { entries += read_entries(source, edit problems) }
   for source in pause_files { pauses += read_pauses(source, edit problems) }
   for source in building_files { buildings += read_buildings(source, lists[0], edit problems) }
-  Rows { entries, pauses, buildings, problems }
+  for source in promise_files { promises += read_promises(source, edit problems) }
+  Rows { entries, pauses, buildings, promises, problems }
 }
 
 const list_columns: List<Text> = ["building", "position", "member", "name", "joined"]
@@ -47,19 +56,27 @@ const list_columns: List<Text> = ["building", "position", "member", "name", "joi
 pub fn list_separator(list: Source) -> csv.Separator { find_separator(list.text, list_columns) }
 
 fn read_entries(source: Source, edit problems: List<Text>) -> List<Entry> {
-  read_rows(source, list_columns, list_separator(source), edit problems, (origin, row) => Entry {
-    origin,
-    building: building_name(row),
-    position: number(row, "position"),
-    member: number(row, "member"),
-    name: label(row, "name"),
-    joined: date(row, "joined"),
-  })
+  read_rows(
+    source,
+    list_columns,
+    list_separator(source),
+    :date,
+    edit problems,
+    (origin, row) => Entry {
+      origin,
+      building: building_name(row),
+      position: number(row, "position"),
+      member: number(row, "member"),
+      name: label(row, "name"),
+      joined: date(row, "joined"),
+    },
+  )
 }
 
 fn read_pauses(source: Source, edit problems: List<Text>) -> List<PauseEntry> {
   columns: List<Text> = ["member", "from", "to"]
-  read_rows(source, columns, find_separator(source.text, columns), edit problems, (origin, row) => {
+  separator = find_separator(source.text, columns)
+  read_rows(source, columns, separator, :date, edit problems, (origin, row) => {
     member = number(row, "member")
     first = date(row, "from")
     last: Date? = if cell(row, "to").is_empty() { none } else { date(row, "to") }
@@ -76,40 +93,57 @@ fn read_buildings(source: Source, first_list: Source, edit problems: List<Text>)
   columns: List<Text> = ["building"]
   own = find_separator(source.text, columns)
   separator = if header_with(own, source.text).size == 1 { list_separator(first_list) } else { own }
-  read_rows(source, columns, separator, edit problems, (_, row) => building_name(row))
+  read_rows(source, columns, separator, :date, edit problems, (_, row) => building_name(row))
+}
+
+fn read_promises(source: Source, edit problems: List<Text>) -> List<PromiseEntry> {
+  columns: List<Text> = ["member", "building"]
+  separator = find_separator(source.text, columns)
+  read_rows(source, columns, separator, :number, edit problems, (origin, row) => {
+    PromiseEntry { origin, member: number(row, "member"), building: building_name(row) }
+  })
 }
 
 type Mistake { message: Text }
 
 type Row { header: [Text], cells: [Text] } where cells.size == header.size
 
-fn Row.new(header: [Text], cells: [Text], separator: csv.Separator) -> Row {
+fn Row.new(header: [Text], cells: [Text], separator: csv.Separator, telltale: Telltale) -> Row {
   if cells.size != header.size {
     fail Mistake { message: "a row has a different number of cells than the header" }
   }
 
-  if has_swallowed_rows(cells, separator) { fail Mistake { message: stray_quote } }
+  if has_swallowed_rows(cells, separator, telltale) { fail Mistake { message: stray_quote } }
   Row { header, cells }
 }
 
 const stray_quote = `a quoted cell seems to hold other rows, so look for a stray "`
 
 // Two stray quotes in one column, such as ditto marks, are valid CSV that makes one cell of all
-// that's between them. Unlike an address or a note, it has a whole row's cells, one of them a date.
-fn has_swallowed_rows(cells: [Text], separator: csv.Separator) -> Bool {
+// that's between them. Unlike an address or a note, it has a whole row's cells, with the telltale.
+fn has_swallowed_rows(cells: [Text], separator: csv.Separator, telltale: Telltale) -> Bool {
   cells.any(text => {
     text.has('\n')
       and text.bytes.count(byte => byte == separator) >= cells.size - 1
-      and text.lines().any(line => line.split(separator).any(is_date))
+      and text.lines().any(line => line.split(separator).any(part => telltale.matches(part)))
   })
 }
 
-fn is_date(text: Str) -> Bool { parse_date(unicode.trim(text)) is not none }
+// The kind of cell by which a file's rows can be told from a note.
+type Telltale = date | number
+
+fn Telltale.matches(self, text: Str) -> Bool {
+  match self {
+    :date => parse_date(unicode.trim(text)) is not none
+    :number => unicode.trim(text).parse_digits(10) is not none
+  }
+}
 
 fn read_rows<T: Owned>(
   source: Source,
   columns: [Text],
   separator: csv.Separator,
+  telltale: Telltale,
   edit problems: List<Text>,
   read_row: fn(Origin, Row) -> T fails Mistake,
 ) -> List<T> {
@@ -121,11 +155,16 @@ fn read_rows<T: Owned>(
       return found
     }
 
-    if has_swallowed_rows(reader.row, separator) { problems.push("{source.name}: {stray_quote}") }
+    if has_swallowed_rows(reader.row, separator, telltale) {
+      problems.push("{source.name}: {stray_quote}")
+    }
 
     while next_filled(edit reader) {
       origin = Origin { file: source.name, line: reader.line }
-      record = read_row(origin, Row(header, reader.row, separator)) catch Mistake(mistake) {
+      record = read_row(
+        origin,
+        Row(header, reader.row, separator, telltale),
+      ) catch Mistake(mistake) {
         problems.push("{origin}: {mistake.message}")
         continue
       }

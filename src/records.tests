@@ -228,3 +228,38 @@ test "a buildings file's layout doesn't change what's read from it" (seed: u64) 
   expect found.problems == []
   expect found.buildings == ["Afd. 12, Engen", "Engen; syd", "\"Havnen\""]
 }
+
+// The promises in a file, as (line, member, building), and the mistakes in it.
+fn promises_in(text: Str) -> (List<(Int, Int, Text)>, List<Text>) {
+  var problems = List<Text>()
+  promises = read_promises(Source { name: "in", text }, edit problems)
+  (promises.map(one => (one.origin.line, one.member, one.building)), problems)
+}
+
+test "a promises file has its own separator, and may have other columns and blank rows" {
+  expect promises_in("Building;note;member\nAfd. 12,  Engen;appeal;002\n\nÅen;;1\n")
+    == ([(2, 2, "Afd. 12, Engen"), (4, 1, "Åen")], [])
+}
+
+test "every bad row of a promises file is reported" {
+  expect promises_in("member\n1\n").1 == ["in: the header lacks building"]
+  expect promises_in("member,building\nBo,Engen\n2,\n").1 == [
+    `in:2: member is "Bo", but has to be a number of up to 18 digits`,
+    "in:3: building is blank",
+  ]
+}
+
+test "two ditto marks don't make a promise disappear, though it has no date" {
+  text = each(
+    "member,building,note\n1,Engen,\"\n2,Havnen,\"\n",
+    "note;member;building\n\";1;Engen\n\";2;Havnen\n",
+    "building,note,member\nEngen,\",1\nÅen,appeal,3\nHavnen,\",2\n",
+  )
+  expect promises_in(text).1 == ["in:2: {stray_quote}"]
+  expect promises_in("member,building,\"\n1,Engen,\"\n").1 == ["in: {stray_quote}"]
+}
+
+test "a promise may have a note of several lines" {
+  expect promises_in("member,building,note\n1,Engen,\"Appeal,\n2026-05-04, item 7\"\n")
+    == ([(2, 1, "Engen")], [])
+}
