@@ -2,7 +2,7 @@
 import time { Date }
 import unicode
 import ./queues { Applicant }
-import ./records { Entry, PauseEntry }
+import ./records { Entry, PauseEntry, PromiseEntry }
 import ./register { Person, Register }
 
 // Whether the rows can all be true.
@@ -30,6 +30,29 @@ pub spec fn have_possible_years(entries: [Entry], pauses: [PauseEntry], changeov
 pub spec fn are_listed(entries: [Entry], buildings: [Text]) -> Bool {
   every entry in entries {
     any name in buildings { is_for(entry, name) }
+  }
+}
+
+// Whether each promise's member is on that building's list.
+pub spec fn are_on_the_lists(promises: [PromiseEntry], entries: [Entry]) -> Bool {
+  every promise in promises {
+    any entry in entries {
+      entry.member == promise.member and is_for(entry, promise.building)
+    }
+  }
+}
+
+// Each row is one promise, of the place that its member has in its building.
+pub spec fn has_the_promises(register: Register, rows: [PromiseEntry]) -> Bool {
+  lists = register.queues.lists
+  register.promises.size == rows.size and every index, promise in register.promises {
+    (row, building, at) = (rows[index], promise.spot.building, promise.spot.at)
+    promise.origin == row.origin
+      and building < min(lists.size, register.buildings.size)
+      and unicode.name_key(register.buildings[building]) == unicode.name_key(row.building)
+      and at < lists[building].size
+      and lists[building][at] < register.people.size
+      and register.people[lists[building][at]].member == row.member
   }
 }
 

@@ -68,7 +68,7 @@ fn main() -> u8 {
     return 2
   }
 
-  input = register.read(lists, pauses, buildings, options.date) catch e {
+  input = register.read(lists, pauses, buildings, [], options.date) catch e {
     for problem in e.problems { complain(problem) }
     return 1
   }

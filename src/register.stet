@@ -1,11 +1,11 @@
-// Joins the entries by member number. Nothing here depends on the order of the rows or the files.
+// Joins the entries by member number. No person or queue depends on the order of the rows or files.
 part register_lemmas
 
 import time { Date }
 import unicode
 import ./faithful
-import ./queues { Applicant, Queues }
-import ./records { Entry, PauseEntry, Source }
+import ./queues { Applicant, Queues, Spot }
+import ./records { Entry, Origin, PauseEntry, PromiseEntry, Source }
 import ./waiting { Pause }
 
 pub data Person {
@@ -17,8 +17,16 @@ pub data Person {
   is_paused: Bool,  // On the day of the changeover.
 }
 
+pub data Promise { origin: Origin, spot: Spot }
+
 // An Applicant is an index in `people`, and `buildings` names the lists in `queues`.
-pub data Register { changeover: Date, people: List<Person>, buildings: List<Text>, queues: Queues }
+pub data Register {
+  changeover: Date,
+  people: List<Person>,
+  buildings: List<Text>,
+  queues: Queues,
+  promises: List<Promise>,  // One for each row, so a place may be repeated.
+}
 
 pub data BadInput { problems: List<Text> }
 
@@ -27,18 +35,22 @@ pub fn read(
   lists: [Source],
   pause_files: [Source],
   building_files: [Source],
+  promise_files: [Source],
   changeover: Date,
 ) -> Register {
-  claim if records.read_all(lists, pause_files, building_files) returns given {
+  claim if records.read_all(lists, pause_files, building_files, promise_files) returns given {
     succeeds
       == (given.problems.is_empty()
         and faithful.are_consistent(given.entries, given.pauses, changeover)
         and faithful.have_possible_years(given.entries, given.pauses, changeover)
+        and faithful.are_on_the_lists(given.promises, given.entries)
         and (building_files.is_empty() or faithful.are_listed(given.entries, given.buildings)))
   }
 
-  claim if succeeds and records.read_all(lists, pause_files, building_files) returns given {
+  claim if succeeds
+      and records.read_all(lists, pause_files, building_files, promise_files) returns given {
     faithful.is_the_register(result, given.entries, given.pauses, changeover)
+      and faithful.has_the_promises(result, given.promises)
   }
 
   // Whatever the files hold, nobody is credited with more than a lifetime.
@@ -47,18 +59,19 @@ pub fn read(
   }
 
   // Once the office has said which buildings it has, there's no queue for any other.
-  claim if succeeds and records.read_all(lists, pause_files, building_files) returns given {
+  claim if succeeds
+      and records.read_all(lists, pause_files, building_files, promise_files) returns given {
     building_files.is_empty() or every name in result.buildings {
       any listed in given.buildings { unicode.name_key(listed) == unicode.name_key(name) }
     }
   }
 
-  found = records.read_all(lists, pause_files, building_files)
+  found = records.read_all(lists, pause_files, building_files, promise_files)
 
   // The checks across rows would be misled by the rows that are missing.
   if not found.problems.is_empty() { fail BadInput { problems: found.problems } }
   listed: [Text]? = if building_files.is_empty() { none } else { found.buildings }
-  register = join(found.entries, found.pauses, listed, changeover)
+  register = join(found.entries, found.pauses, found.promises, listed, changeover)
   prove every one in register.people { one.credited_days <= 101 * 366 } by {
     credit_is_limited(one, found.entries, found.pauses, changeover)
   }
@@ -66,13 +79,21 @@ pub fn read(
   register
 }
 
-fn join(entries: [Entry], pauses: [PauseEntry], listed: [Text]?, changeover: Date) -> Register {
+fn join(
+  entries: [Entry],
+  pauses: [PauseEntry],
+  promises: [PromiseEntry],
+  listed: [Text]?,
+  changeover: Date,
+) -> Register {
   claim succeeds
     == (faithful.are_consistent(entries, pauses, changeover)
       and faithful.have_possible_years(entries, pauses, changeover)
+      and faithful.are_on_the_lists(promises, entries)
       and if listed is some(names) { faithful.are_listed(entries, names) })
   claim if succeeds {
     faithful.is_the_register(result, entries, pauses, changeover)
+      and faithful.has_the_promises(result, promises)
   }
 
   var problems = List<Text>()
@@ -87,6 +108,7 @@ fn join(entries: [Entry], pauses: [PauseEntry], listed: [Text]?, changeover: Dat
   problems += pause_problems(pauses, entries)
   problems += year_problems(entries, pauses, changeover)
   if listed is some(names) { problems += building_problems(entries, names) }
+  problems += promise_problems(promises, entries)
   if not problems.is_empty() { fail BadInput { problems } }
 
   people = people_of(entries, pauses, changeover)
@@ -98,7 +120,13 @@ fn join(entries: [Entry], pauses: [PauseEntry], listed: [Text]?, changeover: Dat
     numbering_keeps_queue(list, old_lists[building], people, entries, changeover)
   }
 
-  Register { changeover, people, buildings, queues: numbered }
+  Register {
+    changeover,
+    people,
+    buildings,
+    queues: numbered,
+    promises: promises_of(promises, old_lists),
+  }
 }
 
 // Each building's entries, sorted by position.
@@ -215,6 +243,34 @@ fn building_problems(entries: [Entry], listed: [Text]) -> List<Text> {
   entries
     .filter(entry => not keys.has(unicode.name_key(entry.building)))
     .map(entry => "{entry.origin}: building \"{entry.building}\" isn't in any buildings file")
+}
+
+fn promise_problems(promises: [PromiseEntry], entries: [Entry]) -> List<Text> {
+  claim result.is_empty() == faithful.are_on_the_lists(promises, entries)
+
+  if promises.is_empty() { return [] }
+  places = Set.of(entries.map(entry => (entry.member, unicode.name_key(entry.building))))
+  promises
+    .filter(promise => not places.has((promise.member, unicode.name_key(promise.building))))
+    .map(promise => {
+      "{promise.origin}: member {promise.member} isn't on the list for {promise.building}"
+    })
+}
+
+// Finds the place that each row promises.
+fn promises_of(promises: [PromiseEntry], old_lists: [List<Entry>]) -> List<Promise> {
+  if promises.is_empty() { return [] }
+  var spots = Map<(Int, Text), Spot>()
+  for building, list in old_lists {
+    key = unicode.name_key(list[0].building)
+    for at, entry in list { spots[(entry.member, key)] = Spot { building, at } }
+  }
+
+  promises.map(promise => Promise {
+    origin: promise.origin,
+    spot: spots.get((promise.member, unicode.name_key(promise.building)))
+      else panic("every promise is for a place on a list"),
+  })
 }
 
 fn people_of(entries: [Entry], pauses: [PauseEntry], changeover: Date) -> List<Person> {

@@ -1,15 +1,26 @@
 import random
 
 // Each of `buildings` gets a file of its own.
-fn register_of(lines: [Text], pauses: [Text] = [], buildings: [Text] = []) -> Register {
+fn register_of(
+  lines: [Text],
+  pauses: [Text] = [],
+  buildings: [Text] = [],
+  promises: [Text] = [],
+) -> Register {
   list = Source { name: "lists", text: "building,position,member,name,joined\n" + lines.join("\n") }
   paused = Source { name: "pauses", text: "member,from,to\n" + pauses.join("\n") }
   building_files = buildings.map(name => Source { name: "buildings", text: "building\n{name}" })
-  read([list], [paused], building_files, Date { year: 2027, month: 1, day: 31 })
+  promised = Source { name: "promises", text: "member,building\n" + promises.join("\n") }
+  read([list], [paused], building_files, [promised], Date { year: 2027, month: 1, day: 31 })
 }
 
-fn problems_in(lines: [Text], pauses: [Text] = [], buildings: [Text] = []) -> List<Text> {
-  _ = register_of(lines, pauses, buildings) catch e { return e.problems }
+fn problems_in(
+  lines: [Text],
+  pauses: [Text] = [],
+  buildings: [Text] = [],
+  promises: [Text] = [],
+) -> List<Text> {
+  _ = register_of(lines, pauses, buildings, promises) catch e { return e.problems }
   []
 }
 
@@ -123,7 +134,7 @@ test "each date that's too early has a message, and no other has" (seed: u64) {
   }
 
   var problems = List<Text>()
-  _ = read([list], [paused], [], drawn_date(year, edit rng).0) catch e { problems = e.problems }
+  _ = read([list], [paused], [], [], drawn_date(year, edit rng).0) catch e { problems = e.problems }
   expect problems.sorted() == expected.sorted()
 }
 
@@ -166,5 +177,23 @@ test "one run lists the clashes, the early dates and the unknown buildings" {
     "lists:4: joined is 1899-12-30, but the earliest year allowed is 1927",
     "pauses:2: from is 0220-01-01, but the earliest year allowed is 1927",
     `lists:4: building "B" isn't in any buildings file`,
+  ]
+}
+
+test "a promise finds its place by the number and the name, as they match in the lists" {
+  promises =
+    register_of(rows, promises: ["007,SOLGÅRDEN", "7,En\u{ad}gen", "8, Solgården"]).promises
+  expect promises.map(one => (one.origin.line, one.spot.building, one.spot.at))
+    == [(2, 1, 1), (3, 0, 0), (4, 1, 0)]
+}
+
+test "one run lists each promise whose member isn't on that list, with the other mistakes" {
+  promises: List<Text> = ["8,Engen", "6,Engen", "9,Engen", "7,Havnen", "8,Engen"]
+  expect problems_in(rows, ["9,2020-01-01,"], promises: promises) == [
+    "pauses:2: member 9 isn't on any list",
+    "promises:2: member 8 isn't on the list for Engen",
+    "promises:4: member 9 isn't on the list for Engen",
+    "promises:5: member 7 isn't on the list for Havnen",
+    "promises:6: member 8 isn't on the list for Engen",
   ]
 }
