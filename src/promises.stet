@@ -1,0 +1,68 @@
+// Finds promises that can't all be kept. That happens just when some of them form a circle, in
+// which each binds its holder to rank before the next one's.
+import graph
+import ./queues { Queues, Spot }
+import ./register { Register }
+
+// Describes one circle of promises, or returns nothing if they can all be kept.
+pub fn problems(given: Register) -> List<Text> {
+  circle = find_circle(given.queues, given.promises.map(promise => promise.spot)) else return []
+  members = circle.map(spot => given.people[given.queues.lists[spot.building][spot.at]].member)
+  var lines: List<Text> = ["these promises form a circle, so they can't all be kept:"]
+  for at, spot in circle {
+    first_row = given.promises.first_where(promise => promise.spot == spot)
+      else panic("a circle is made of promises")
+    (holder, behind) = (members[at], members[(at + 1) % members.size])
+    building = given.buildings[spot.building]
+    lines.push(
+      "{first_row.origin}: member {holder} must stay ahead of member {behind} in {building}"
+    )
+  }
+
+  lines
+}
+
+// Returns promised places of which each is ahead of the next one's holder, and the last is ahead of
+// the first one's. None of them could be left out.
+fn find_circle(queues: Queues, promised: [Spot]) -> List<Spot>? {
+  places = Set.of(promised).keys().sorted_by(spot => (spot.building, spot.at))
+  spots = queues.spots()
+
+  // The nearest promise ahead is enough, since any that are further forward are ahead of that one.
+  ahead = places.map(place => {
+    spots[queues.lists[place.building][place.at]].filter_map(spot => nearest_ahead(places, spot))
+  })
+
+  _ = graph.Graph.of_lists(ahead).reverse_toposort() catch cycle {
+    return without_detours(queues, spots, cycle.nodes.reversed().map(node => places[node]))
+  }
+
+  none
+}
+
+// The index of the last of the sorted `places` that's ahead of `spot` in its queue.
+fn nearest_ahead(places: [Spot], spot: Spot) -> Int? {
+  at = places.partition_point(place => (place.building, place.at) < (spot.building, spot.at)) - 1
+  if at >= 0 and places[at].building == spot.building { at } else { none }
+}
+
+// Goes around the circle by the longest steps, and closes it as soon and as tightly as it can.
+fn without_detours(queues: Queues, spots: [List<Spot>], circle: [Spot]) -> List<Spot> {
+  var path: List<Spot> = [circle[0]]
+  loop {
+    last = path[path.size - 1]
+    if path.find_last_where(place => binds_holder(queues, spots, last, place)) is some(start) {
+      return path[start..]
+    }
+
+    path.push(
+      circle.last_where(place => binds_holder(queues, spots, last, place))
+        else panic("a circle goes on")
+    )
+  }
+}
+
+fn binds_holder(queues: Queues, spots: [List<Spot>], place: Spot, other: Spot) -> Bool {
+  holder = queues.lists[other.building][other.at]
+  spots[holder].any(spot => spot.building == place.building and spot.at > place.at)
+}
