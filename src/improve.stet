@@ -1,16 +1,22 @@
 // Reduces the reversals in a circle that's too large for an exact search.
+import ./bindings { Bindings }
 import ./queues { Applicant, Queues, Spot }
 
 // Moves one applicant at a time to their best place, until no such move is left. A move has to
 // remove a reversal, or else put a senior back before a junior in a queue at no cost in reversals.
-pub fn improve(circle: Queues, take order: List<Applicant>) -> List<Applicant> {
+// `order` has to obey the bindings, and no move breaks one.
+pub fn improve(
+  circle: Queues,
+  take order: List<Applicant>,
+  bindings: Bindings = Bindings(),
+) -> List<Applicant> {
   spots = circle.spots()
   var draft = Draft.new(order), has_moved = true
   while has_moved {
     has_moved = false
     for applicant, is_involved in in_reversals(circle, draft.places) {
       if not is_involved { continue }
-      best = draft.best_place(circle, applicant, spots[applicant])
+      best = draft.best_place(circle, bindings, applicant, spots[applicant])
       if best == draft.places[applicant] { continue }
       draft.move(applicant, best)
       has_moved = true
@@ -100,8 +106,16 @@ fn useful_distance(blocks: [Block]) -> Int {
 }
 
 // The place where the applicant costs least. That's their own unless another is strictly better.
-fn Draft.best_place(self, circle: Queues, applicant: Applicant, spots: [Spot]) -> Int {
-  (first, last) = @reach(circle, applicant, spots)
+fn Draft.best_place(
+  self,
+  circle: Queues,
+  bindings: Bindings,
+  applicant: Applicant,
+  spots: [Spot],
+) -> Int {
+  var (first, last) = @reach(circle, applicant, spots)
+  for other in bindings.before(applicant) { first = max(first, @places[other] + 1) }
+  for other in bindings.after(applicant) { last = min(last, @places[other] - 1) }
   here = @places[applicant]
 
   // One reversal outweighs all that a move can gain in seniority.

@@ -8,6 +8,11 @@ pub data Protection { spot: Spot, holder: Applicant, reason: Reason, gives_way_t
 
 pub fn Protection.is_kept(self) -> Bool { @gives_way_to.is_empty() }
 
+pub fn Protection.is_obeyed(self, queues: Queues, ranks: [Int]) -> Bool {
+  behind = queues.lists[@spot.building][@spot.at + 1..]
+  behind.all(other => ranks[@holder] < ranks[other] or @gives_way_to.has(other))
+}
+
 // Returns the promised places, and then the other places among the first `front` of each queue, in
 // the order of their turns.
 pub fn protect(queues: Queues, promised: [Spot], front: Size) -> List<Protection> {

@@ -1,8 +1,10 @@
 // Gives each applicant one rank. The search only proposes an order, and proved checks accept it.
+import ./bindings { Bindings }
 import ./chains
 import ./circles
 import ./improve { improve }
 import ./merge { merge_settled }
+import ./protections { Protection }
 import ./queues { Applicant, Queues, has_nobody_twice }
 import ./seniority
 import ./settle { settle }
@@ -13,7 +15,7 @@ pub data Ranking {
   circles: List<List<Applicant>>,  // Each contradiction's members, most senior first.
 }
 
-pub fn rank(queues: Queues) -> Ranking {
+pub fn rank(queues: Queues, protected: [Protection] = []) -> Ranking {
   // Each applicant has exactly one rank, and each rank has exactly one applicant.
   claim result.order.size == queues.applicant_count and are_inverse(result.order, result.ranks)
 
@@ -35,7 +37,7 @@ pub fn rank(queues: Queues) -> Ranking {
 
   leaders = circles.find_leaders(queues)
   groups = circles.contradictions(leaders)
-  order = search(queues, leaders, groups)
+  order = search(queues, protected, leaders, groups)
 
   ranks = ranks_in(order, queues.applicant_count) else panic("an applicant has no rank, or two")
   if not queues.lists.all(list => keeps_circles_apart(list, leaders, ranks)) {
@@ -44,6 +46,10 @@ pub fn rank(queues: Queues) -> Ranking {
 
   if not seniority.is_followed(queues, order, ranks) {
     panic("a junior is ranked before a senior who had nobody left ahead of them")
+  }
+
+  if not protected.all(place => place.is_obeyed(queues, ranks)) {
+    panic("a protected place is overtaken by someone to whom it doesn't give way")
   }
 
   Ranking { order, ranks, circles: groups }
@@ -95,18 +101,26 @@ proof fn circles_cost_reversals(queues: Queues, groups: [List<Applicant>], ranks
 
 // Settles each circle, and merges the queues. A merge moves people too, which can open up a move
 // that helps, so the two take turns. That ends, since a move lowers the cost and a merge never
-// raises it.
-fn search(queues: Queues, leaders: [Applicant], groups: [List<Applicant>]) -> List<Applicant> {
+// raises it. A merge breaks no binding, since each is between two people in one queue, and has them
+// in the same order on the old list as on the settled one.
+fn search(
+  queues: Queues,
+  protected: [Protection],
+  leaders: [Applicant],
+  groups: [List<Applicant>],
+) -> List<Applicant> {
   proved require leaders.size == queues.applicant_count
 
   stretches = stretches_by_leader(queues, leaders)
   insides = groups.map(members => Queues(members.size, stretches[leaders[members[0]]]))
-  var orders = insides.map(settle)
+  all_bound = bindings_by_leader(queues, protected, leaders)
+  bound = groups.map(members => all_bound[leaders[members[0]]])
+  var orders = List.filled_by(groups.size, at => settle(insides[at], bound[at]))
   loop {
     order = merge_settled(queues, settled(queues, leaders, groups, orders))
     ranks = ranks_in(order, queues.applicant_count) else panic("a merge calls everyone once")
     merged = groups.map(members => numbers_by_rank(members, ranks))
-    orders = List.filled_by(groups.size, at => improve(insides[at], merged[at]))
+    orders = List.filled_by(groups.size, at => improve(insides[at], merged[at], bound[at]))
     if orders == merged { return order }
   }
 }
@@ -156,6 +170,24 @@ fn stretches_by_leader(queues: Queues, leaders: [Applicant]) -> List<List<List<A
       }
     }
   }
+
+  found
+}
+
+// For each leader, the bindings within their circle, by its members' numbers. The others need no
+// care, since nobody is overtaken from outside their circle.
+fn bindings_by_leader(
+  queues: Queues,
+  protected: [Protection],
+  leaders: [Applicant],
+) -> List<Bindings> {
+  numbers = numbers_in_circles(leaders)
+  var found = List.filled(leaders.size, Bindings())
+  bindings.each_pair(queues, protected, (first, second) => {
+    if leaders[first] == leaders[second] {
+      found[leaders[first]].add(numbers[first], numbers[second])
+    }
+  })
 
   found
 }

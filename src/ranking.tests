@@ -1,7 +1,9 @@
+import ./queues { Spot }
 import ./samples {
   agreeing_queues, all_orders, chain_table, clustered_queues, contradictions_in, everyone,
   random_queues, reversals, score,
 }
+import ./turns_model { Bound, random_promises, take_turns }
 
 test "lists that allow a common order are all kept" (seed: u64) {
   queues = agreeing_queues(seed, 30, 6)
@@ -77,14 +79,15 @@ fn first_free(lists: [List<Applicant>], left: [Applicant]) -> Applicant? {
   left.filter(one => not behind.has(one)).min()
 }
 
-// The queues with the members of each contradiction in the best of all their orders.
-fn plainly_settled(queues: Queues) -> List<List<Applicant>> {
+// The queues with the members of each contradiction in the best of their orders that obey.
+fn plainly_settled(queues: Queues, bound: Bound) -> List<List<Applicant>> {
   var lists = copy queues.lists
   for members in contradictions_in(queues) {
     inside =
       queues.lists.map(list => list.filter_map(one => members.find(one)).map(at => Applicant(at)))
     circle = Queues(members.size, inside)
     orders = all_orders(everyone(members.size))
+      .filter(order => bound.is_obeyed_by(order.map(number => members[number])))
     best = orders.min_by(order => score(circle, order)) else panic("there is always an order")
     for edit list in lists {
       seats = everyone(list.size).filter(at => members.has(list[at]))
@@ -96,21 +99,29 @@ fn plainly_settled(queues: Queues) -> List<List<Applicant>> {
   lists
 }
 
+// Draws no protections at all, or promises, or front places, or both. Returns the ranking with
+// them, and what the plain model says that they bind.
+fn rank_protected(seed: u64, queues: Queues) -> (Ranking, Bound) {
+  (promised, front) = (random_promises(seed, queues, each(0, 5)), each(0, 2))
+  (rank(queues, protections.protect(queues, promised, front)), take_turns(queues, promised, front))
+}
+
 test "with small contradictions, the ranks are those of a plain model" (seed: u64) {
   queues = clustered_queues(seed, 20, 4, 5)
-  lists = plainly_settled(queues)
+  (ranking, bound) = rank_protected(seed, queues)
+  lists = plainly_settled(queues, bound)
   var order = List<Applicant>()
   while first_free(lists, everyone(20).filter(one => not order.has(one))) is some(next) {
     order.push(next)
   }
 
-  expect rank(queues).order == order
+  expect ranking.order == order
 }
 
 test "with large ones too, the next rank goes to the most senior who is free" (seed: u64) {
   // Many short lists make a loose circle, in which the search leaves the most room for a mistake.
   queues = each(random_queues(seed, 80, 70, 4), clustered_queues(seed, 80, 3, 30))
-  ranking = rank(queues)
+  (ranking, _) = rank_protected(seed, queues)
   new_lists = queues.lists.map(list => list.sorted_by(one => ranking.ranks[one]))
   for at, next in ranking.order {
     left = ranking.order[at..]
@@ -119,9 +130,13 @@ test "with large ones too, the next rank goes to the most senior who is free" (s
   }
 }
 
-test "no single move in the final ranks removes a reversal" (seed: u64) {
+test "no single move in the final ranks removes a reversal, unless it breaks a binding" (
+  seed: u64,
+) {
   queues = each(random_queues(seed, 60, 50, 5), clustered_queues(seed, 60, 3, 30))
-  order = rank(queues).order
+  (ranking, bound) = rank_protected(seed, queues)
+  order = ranking.order
+  expect bound.is_obeyed_by(order)
 
   // In how many queues each applicant stood ahead of each other.
   var ahead = List.filled(60, List.filled(60, 0))
@@ -136,9 +151,56 @@ test "no single move in the final ranks removes a reversal" (seed: u64) {
     for first in 0..last {
       (front, back, span) = (order[first], order[last], order[first..=last])
       expect span.sum(other => ahead[other][back] - ahead[back][other]) >= 0
+        or span.any(other => bound.before[other][back])
       expect span.sum(other => ahead[front][other] - ahead[other][front]) >= 0
+        or span.any(other => bound.before[front][other])
     }
   }
+}
+
+test "a promise is kept even if that costs more reversals" {
+  count = each(2, 12, 13, 200)
+  others = everyone(count)[1..]
+  queues = Queues(count, [everyone(count), others + [0], others + [0]])
+  expect rank(queues).order == others + [0]
+  promised = protections.protect(queues, [Spot { building: 0, at: 0 }], 0)
+  expect rank(queues, promised).order == everyone(count)
+}
+
+test "a junior with a protected place is brought forward, and their queue isn't held back" {
+  // 60 is ahead of the even numbers from 2 in one queue, and last in two queues of everyone.
+  var evens = everyone(60)[2..].filter(one => one % 2 == 0)
+  evens.insert(0, 60)
+  queues = Queues(61, [evens, everyone(61), everyone(61)])
+  var expected = everyone(60)
+  expected.insert(2, 60)
+  expect rank(queues, protections.protect(queues, [], 1)).order == expected
+}
+
+test "a contradiction without a protected place has no more reversals than seniority gives" (
+  seed: u64,
+) {
+  queues = clustered_queues(seed, 90, 4, 25)
+  (ranking, bound) = rank_protected(seed, queues)
+  holders = bound.places.map(place => queues.lists[place.spot.building][place.spot.at])
+  for members in ranking.circles {
+    if members.any(one => holders.has(one)) { continue }
+    inside = Queues(90, queues.lists.map(list => list.filter(one => members.has(one))))
+    expect reversals(inside, ranking.order).size <= reversals(inside, everyone(90)).size
+  }
+}
+
+test "the check refuses ranks in which a protected place is overtaken" {
+  queues = Queues(3, [[0, 1, 2]])
+  place = Protection {
+    spot: Spot { building: 0, at: 0 },
+    holder: 0,
+    reason: :front,
+    gives_way_to: [1],
+  }
+
+  expect place.is_obeyed(queues, [1, 0, 2])
+  expect not place.is_obeyed(queues, [2, 0, 1])
 }
 
 test "the checks refuse wrong orders" {

@@ -1,5 +1,7 @@
 // Chooses the order within one circle. An order is better if it has fewer reversals. Between
-// equals, it's better if it has fewer cases of a junior before a senior in the same queue.
+// equals, it's better if it has fewer cases of a junior before a senior in the same queue. Only
+// orders that obey the bindings are considered.
+import ./bindings { Bindings }
 import ./improve { improve }
 import ./merge { merge }
 import ./queues { Applicant, Queues }
@@ -8,9 +10,9 @@ import ./queues { Applicant, Queues }
 const largest_exact_circle = 12
 
 // `circle` has just the circle's members, and the parts of the queues that they stand in.
-pub fn settle(circle: Queues) -> List<Applicant> {
-  if circle.applicant_count <= largest_exact_circle { return best_order(circle) }
-  improve(circle, merge(circle))
+pub fn settle(circle: Queues, bindings: Bindings = Bindings()) -> List<Applicant> {
+  if circle.applicant_count <= largest_exact_circle { return best_order(circle, bindings) }
+  improve(circle, bindings.impose_on(merge(circle)), bindings)
 }
 
 // What it costs, in one queue, to rank `first` before `second`. A `reversal_cost` above any
@@ -20,7 +22,7 @@ fn pair_cost(first: Applicant, second: Applicant, is_reversal: Bool, reversal_co
 }
 
 // The best order of all. Of several, it's the one that has seniors earliest.
-fn best_order(circle: Queues) -> List<Applicant> {
+fn best_order(circle: Queues, bindings: Bindings) -> List<Applicant> {
   require circle.applicant_count <= largest_exact_circle
 
   count = circle.applicant_count
@@ -33,6 +35,7 @@ fn best_order(circle: Queues) -> List<Applicant> {
     least[group] = Int.max_value()
     for first in 0..count {
       if not has_member(group, first) { continue }
+      if bindings.before(first).any(other => has_member(group, other)) { continue }
       var cost = least[group - (1 << first)]
       for other in 0..count {
         if has_member(group, other) { cost += costs[first][other] }
