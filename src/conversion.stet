@@ -1,6 +1,7 @@
 // Everything that the reports say, worked out before any of it is written.
 import ./changes
 import ./circles
+import ./protections { Protection }
 import ./queues { Applicant, Queues, Spot }
 import ./ranking { Ranking }
 import ./register { Register }
@@ -14,12 +15,17 @@ pub data Conversion {
   new_places: List<List<Int>>,
   overtakers: List<List<List<Applicant>>>,
   contradictions: List<Int?>,  // For each applicant, their index in `ranking.circles`.
+  protected: Map<Spot, Protection>,
 }
 
-pub fn convert(take input: Register) -> Conversion {
+// `front` is how many places are protected at the front of each queue.
+pub fn convert(take input: Register, front: Size) -> Conversion {
   // The reports get the register as it was, and the ranks and spots that belong to it.
   claim identical(result.register, old input)
-  claim result.ranking == ranking.rank(result.register.queues)
+  claim result.ranking == ranking.rank(
+    result.register.queues,
+    protections.protect(result.register.queues, result.register.promised(), front),
+  )
   claim result.spots == result.register.queues.spots()
   claim result.follows_ranks()
 
@@ -34,7 +40,8 @@ pub fn convert(take input: Register) -> Conversion {
     }
   }
 
-  ranked = ranking.rank(input.queues)
+  places = protections.protect(input.queues, input.promised(), front)
+  ranked = ranking.rank(input.queues, places)
   contradictions = circle_numbers(input.queues, ranked.circles)
   overtakers = input.queues.lists.map(list => changes.overtakers(list, ranked.ranks))
   prove every building, list in input.queues.lists {
@@ -57,6 +64,7 @@ pub fn convert(take input: Register) -> Conversion {
     new_places: input.queues.lists.map(list => changes.new_places(list, ranked.ranks)),
     overtakers,
     contradictions,
+    protected: Map.of(places, place => (place.spot, place)),
     ranking: ranked,
     register: input,
   }

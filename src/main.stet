@@ -1,4 +1,5 @@
-// onelist LIST... --date DATE --out FOLDER [--pauses FILE] [--buildings FILE]
+// onelist LIST... --date DATE --out FOLDER [--pauses FILE] [--buildings FILE] [--promises FILE]
+//   [--front N]
 import cli
 import csv
 import file_trees
@@ -6,6 +7,7 @@ import io
 import system
 import time { Date }
 import ./conversion { Conversion }
+import ./promises
 import ./records { Source }
 import ./register
 import ./statement { statement }
@@ -17,19 +19,26 @@ data Options {
   lists: Lists,  // CSV files with the columns building, position, member, name and joined
   pauses: List<cli.File>,  // a CSV file with the columns member, from and to
   buildings: List<cli.File>,  // a CSV file with the column building, which names them all
+  promises: List<cli.File>,  // a CSV file with the columns member and building: places to keep
+  front: Front?,  // protect places 1 to N in every building, where N is at most 100
   date: Date,  // the day of the changeover, such as 2027-02-01
   out: cli.File,  // the folder to create for the result
 }
 
 type Lists = List<cli.File> where it.size > 0
+type Front = Int where 1 <= it <= 100
 
 Options is cli.Cli {
   lists as "LIST",
   pauses as "--pauses FILE",
   buildings as "--buildings FILE",
+  promises as "--promises FILE",
+  front as "--front N",
   date as "--date DATE",
   out as "--out FOLDER"
 }
+
+fn Options.protects_places(self) -> Bool { not @promises.is_empty() or @front is not none }
 
 fn read_source(file: cli.File) -> Source {
   Source { name: "{file}", text: io.read_text(file.path()) }
@@ -57,24 +66,32 @@ fn save(converted: Conversion, separator: csv.Separator, folder: Path) {
 
 fn complain(message: Str) { io.print_error("onelist: {message}") }
 
+fn refuse(problems: [Text]) -> u8 {
+  for problem in problems { complain(problem) }
+  1
+}
+
 fn main() -> u8 {
   options = cli.read<Options>("onelist") catch e { return cli.report(e) }
-  (lists, pauses, buildings) = (
+  (lists, pauses, buildings, promise_files) = (
     options.lists.map(read_source),
     options.pauses.map(read_source),
     options.buildings.map(read_source),
+    options.promises.map(read_source),
   ) catch e {
     complain(e.unquoted())
     return 2
   }
 
-  input = register.read(lists, pauses, buildings, [], options.date) catch e {
-    for problem in e.problems { complain(problem) }
-    return 1
+  input = register.read(lists, pauses, buildings, promise_files, options.date) catch e {
+    return refuse(e.problems)
   }
 
+  clash = promises.problems(input)
+  if not clash.is_empty() { return refuse(clash) }
+
   for warning in summary.warnings(input.people) { complain("warning: {warning}") }
-  converted = conversion.convert(input)
+  converted = conversion.convert(input, options.front else 0)
 
   // A spreadsheet that wrote semicolons won't split a file at its commas.
   save(converted, records.list_separator(lists[0]), options.out.path()) catch e {
@@ -83,5 +100,6 @@ fn main() -> u8 {
   }
 
   Console.print(summary.summary(converted))
+  if options.protects_places() { Console.print(summary.protected_places(converted)) }
   0
 }

@@ -6,7 +6,7 @@ import ./register { Register }
 
 // Describes one circle of promises, or returns nothing if they can all be kept.
 pub fn problems(given: Register) -> List<Text> {
-  circle = find_circle(given.queues, given.promises.map(promise => promise.spot)) else return []
+  circle = find_circle(given.queues, given.promised()) else return []
   members = circle.map(spot => given.people[given.queues.lists[spot.building][spot.at]].member)
   var lines: List<Text> = ["these promises form a circle, so they can't all be kept:"]
   for at, spot in circle {

@@ -28,6 +28,8 @@ pub data Register {
   promises: List<Promise>,  // One for each row, so a place may be repeated.
 }
 
+pub fn Register.promised(self) -> List<Spot> { @promises.map(promise => promise.spot) }
+
 pub data BadInput { problems: List<Text> }
 
 // With no `building_files`, any building is allowed.

@@ -24,6 +24,12 @@ pub fn summary(converted: Conversion) -> Text {
     """
 }
 
+pub fn protected_places(converted: Conversion) -> Text {
+  kept = converted.protected.count((_, place) => place.is_kept())
+  gave_way = converted.protected.size - kept
+  "Protected places: {kept.with_commas()} kept, {gave_way.with_commas()} gave way."
+}
+
 // Two names may be a marriage, or a mistyped number that has joined two people into one.
 pub fn warnings(people: [Person]) -> List<Text> {
   people.filter(person => not person.other_names.is_empty()).map(person => {
