@@ -16,6 +16,7 @@ pub data Conversion {
   overtakers: List<List<List<Applicant>>>,
   contradictions: List<Int?>,  // For each applicant, their index in `ranking.circles`.
   protected: Map<Spot, Protection>,
+  has_holder: List<Bool>,  // For each contradiction, whether anyone in it holds a protected place.
 }
 
 // `front` is how many places are protected at the front of each queue.
@@ -59,12 +60,14 @@ pub fn convert(take input: Register, front: Size) -> Conversion {
     )
   }
 
+  holders = Set.of(places.map(place => place.holder))
   Conversion {
     spots: input.queues.spots(),
     new_places: input.queues.lists.map(list => changes.new_places(list, ranked.ranks)),
     overtakers,
     contradictions,
     protected: Map.of(places, place => (place.spot, place)),
+    has_holder: ranked.circles.map(members => members.any(member => holders.has(member))),
     ranking: ranked,
     register: input,
   }

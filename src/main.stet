@@ -45,7 +45,7 @@ fn read_source(file: cli.File) -> Source {
 }
 
 // The folder appears whole or not at all, and never replaces one that has anything in it.
-fn save(converted: Conversion, separator: csv.Separator, folder: Path) {
+fn save(converted: Conversion, sheets: [Sheet], separator: csv.Separator, folder: Path) {
   options = system.TreeOptions {
     max_total_bytes: Size.largest(),
     max_entries: Size.largest(),
@@ -53,7 +53,7 @@ fn save(converted: Conversion, separator: csv.Separator, folder: Path) {
   }
 
   file_trees.save_tree_with(folder, options, (edit tree) => {
-    for sheet in Sheet.all {
+    for sheet in sheets {
       tree.add_file(sheet.file_name, add => tables.write(converted, sheet, separator, add))
     }
 
@@ -92,9 +92,10 @@ fn main() -> u8 {
 
   for warning in summary.warnings(input.people) { complain("warning: {warning}") }
   converted = conversion.convert(input, options.front else 0)
+  sheets = Sheet.all.filter(sheet => sheet is not :protections or options.protects_places())
 
   // A spreadsheet that wrote semicolons won't split a file at its commas.
-  save(converted, records.list_separator(lists[0]), options.out.path()) catch e {
+  save(converted, sheets, records.list_separator(lists[0]), options.out.path()) catch e {
     complain("can't write the result: {e.detail()}")
     return 3
   }

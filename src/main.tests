@@ -4,6 +4,7 @@ import server/scenarios {
 }
 import ./model { Association }
 import ./samples { clustered_queues, everyone, random_queues }
+import ./turns_model { Bound, random_promises, take_turns }
 
 // Ann, Bo and Cai form a circle. Dea is ahead of it, and Eli is behind it.
 const lists = """
@@ -218,7 +219,7 @@ fn statement_of(member: Int) -> Text {
 }
 
 // The model doesn't search, so it takes the order from ranks.csv and works out all the rest.
-fn expect_as_modeled(association: Association, options: Str = "") {
+fn expect_as_modeled(association: Association, options: Str = "", bound: Bound? = none) {
   write_file("lists.csv", association.list_files[0])
   write_file("more.csv", association.list_files[1])
   write_file("pauses.csv", association.pause_files[0])
@@ -229,8 +230,16 @@ fn expect_as_modeled(association: Association, options: Str = "") {
   order = rows_of("ranks.csv").map(row => association.applicant_in(row))
   expect order.sorted() == everyone(association.members.size)
 
-  expected = model.outcome(association, order)
-  expect outcome == CommandResult { stdout: expected.summary() }
+  expected = model.outcome(association, order, bound?.places else [])
+  if bound is some(bindings) {
+    expect bindings.is_obeyed_by(order)
+    expect outcome == CommandResult { stdout: expected.summary() + expected.protection_summary() }
+    expect rows_of("protections.csv") == expected.protection_rows()
+  } else {
+    expect outcome == CommandResult { stdout: expected.summary() }
+    expect read_file("out/protections.csv") is none
+  }
+
   expect rows_of("ranks.csv") == expected.rank_rows()
   expect rows_of("choices.csv") == expected.choice_rows()
   expect rows_of("reversals.csv") == expected.reversal_rows()
@@ -564,4 +573,60 @@ test "--front is from 1 to 100, and a promises file has to exist" with scenarios
     expect outcome.exit_code == 2 and outcome.stdout == ""
     expect run_command("{command} --front 100").exit_code == 0
   })
+}
+
+test "protections.csv and the statements say which places were kept" with scenarios {
+  with_tool(() => {
+    write_queues([("Engen", [1, 2, 3]), ("Havnen", [2, 1]), ("Åen", [2, 1])])
+    expect run_with_promises("2,Havnen\n", "--front 1").exit_code == 0
+    expect read_file("out/protections.csv")
+      == "\u{feff}member,building,old_place,new_place,reason,kept\r\n"
+        + "2,Havnen,1,1,promise,yes\r\n2,Åen,1,1,front,yes\r\n1,Engen,1,2,front,no\r\n"
+    expect statement_of(1).ends_with("""
+      Your buildings
+        Engen: place 1 before, place 2 now, of 3
+          This place was protected, but gave way to other protected places.
+          Member 2 was behind you, and is now ahead.
+        Havnen: place 2 before, place 2 now, of 2
+        Åen: place 2 before, place 2 now, of 2
+
+      You have been overtaken because the old lists disagreed about the order of 2 applicants,
+      including you (contradiction 1). No single order could keep all their places, so it was
+      settled by credited waiting time and by keeping the number of reversals down.
+      In settling it, protected places were honoured first.
+
+      """)
+    expect statement_of(2).contains("place 1 now, of 2\n    This place was protected.\n  Åen")
+    expect not statement_of(3).contains("protected")
+  })
+}
+
+test "a promises file with only a header protects nothing, and the result says so" with scenarios {
+  with_tool(() => {
+    expect run_with_promises("").stdout.ends_with("\nProtected places: 0 kept, 0 gave way.\n")
+    expect rows_of("protections.csv").is_empty()
+  })
+}
+
+test "with protected places, all that's written agrees with the model" (seed: u64) with scenarios {
+  drawn = if seed % 2 == 0 {
+    random_queues(seed, 20, 5, 12)
+  } else {
+    clustered_queues(seed, 20, 5, 5)
+  }
+
+  association = model.association(seed, drawn)
+  (promise_count, front) = each((4, 0), (0, 2), (4, 3))
+  promised = random_promises(seed, association.queues, promise_count)
+  var options = ""
+  if promise_count > 0 { options.add(" --promises promises.csv") }
+  if front > 0 { options.add(" --front {front}") }
+  with_tool(() => {
+    write_file("promises.csv", association.promises_file(promised))
+    expect_as_modeled(association, options, take_turns(association.queues, promised, front))
+  })
+}
+
+test "whatever fails, a result with protected places is whole or missing" with scenarios {
+  with_tool(() => check_all_or_nothing("{command} --front 2"))
 }

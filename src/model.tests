@@ -2,8 +2,9 @@
 // of the program's code. Days are counted from the changeover, which is day 0.
 import random
 import time { Date }
-import ./queues { Applicant, Queues }
+import ./queues { Applicant, Queues, Spot }
 import ./samples { contradictions_in, reversals }
+import ./turns_model { Place }
 
 pub data Member { number: Int, joined: Int, credited_days: Int, is_paused: Bool }
 
@@ -73,6 +74,14 @@ fn two_files(header: Str, take rows: List<Text>, edit rng: random.Rng) -> List<T
   ["{header}\n{rows[..cut].join("\n")}", "{header}\n{rows[cut..].join("\n")}"]
 }
 
+pub fn Association.promises_file(self, promised: [Spot]) -> Text {
+  rows = promised.map(spot => {
+    "b{spot.building},0{@members[@queues.lists[spot.building][spot.at]].number}\n"
+  })
+
+  "building,member\n" + rows.join("")
+}
+
 // The applicant whom a row of ranks.csv is about.
 pub fn Association.applicant_in(self, row: Str) -> Applicant {
   applicant_of(@members, row.split(',').list()[1].to_int() else panic("no member in {row}"))
@@ -83,15 +92,24 @@ pub type Outcome {
   queues: Queues,
   order: List<Applicant>,
   circles: List<List<Applicant>>,
+  protected: List<Place>,
 }
 
-pub fn outcome(given: Association, order: [Applicant]) -> Outcome {
+pub fn outcome(given: Association, order: [Applicant], protected: [Place]) -> Outcome {
   circles = contradictions_in(given.queues)
-  Outcome { members: given.members, queues: given.queues, order, circles }
+  Outcome { members: given.members, queues: given.queues, order, circles, protected }
 }
 
 // One applicant's line in one building. Places count from 1.
-data Choice { building: Text, size: Int, before: Int, now: Int, overtakers: List<Int>, passed: Int }
+data Choice {
+  building: Text,
+  size: Int,
+  before: Int,
+  now: Int,
+  overtakers: List<Int>,
+  passed: Int,
+  protection: Place?,
+}
 
 fn Outcome.choices(self, applicant: Applicant) -> List<Choice> {
   earlier = @order[..@order.find(applicant) else panic("no rank")]
@@ -107,6 +125,7 @@ fn Outcome.choices(self, applicant: Applicant) -> List<Choice> {
         .filter(other => list[at..].has(other))
         .map(other => @members[other].number),
       passed: list[..at].count(other => not earlier.has(other)),
+      protection: @protected.first_where(place => place.spot == Spot { building, at }),
     })
   }
 
@@ -129,6 +148,22 @@ pub fn Outcome.choice_rows(self) -> List<Text> {
   @order.flat_map(applicant => @choices(applicant).map(choice => {
     "{@members[applicant].number},{choice.building},{choice.before},{choice.now}"
   }))
+}
+
+// A place counts as kept here if nobody overtakes it, whatever happened at its turn.
+pub fn Outcome.protection_rows(self) -> List<Text> {
+  @order.flat_map(applicant => @choices(applicant).filter_map(choice => {
+    reason = if (try choice.protection).is_promise { "promise" } else { "front" }
+    kept = if choice.overtakers.is_empty() { "yes" } else { "no" }
+    "{@members[applicant].number},{choice.building},{choice.before},{choice.now},{reason},{kept}"
+  }))
+}
+
+pub fn Outcome.protection_summary(self) -> Text {
+  rows = @protection_rows()
+  (kept, gave_way) =
+    (rows.count(row => row.ends_with("yes")), rows.count(row => row.ends_with("no")))
+  "Protected places: {kept} kept, {gave_way} gave way.\n"
 }
 
 pub fn Outcome.reversal_rows(self) -> List<Text> {
@@ -179,6 +214,16 @@ pub fn Outcome.statement(self, applicant: Applicant) -> Text {
   for choice in @choices(applicant) {
     text.add("  {choice.building}: place {choice.before} before, ")
     text.add("place {choice.now} now, of {choice.size}\n")
+    if choice.protection is some(place) {
+      text.add(
+        if place.gives_way_to.is_empty() {
+          "    This place was protected.\n"
+        } else {
+          "    This place was protected, but gave way to other protected places.\n"
+        }
+      )
+    }
+
     for by in choice.overtakers {
       text.add("    Member {by} was behind you, and is now ahead.\n")
     }
@@ -193,11 +238,17 @@ pub fn Outcome.statement(self, applicant: Applicant) -> Text {
   }
 
   size = @circles.filter(circle => circle.has(applicant)).sum(circle => circle.size)
-  text + """
+  text += """
 
     You have been overtaken because the old lists disagreed about the order of {size} applicants,
     including you (contradiction {@circle_cell(applicant)}). No single order could keep all their places, so it was
     settled by credited waiting time and by keeping the number of reversals down.
 
     """
+  holders = @protected.map(place => @queues.lists[place.spot.building][place.spot.at])
+  if holders.any(holder => @circle_cell(holder) == @circle_cell(applicant)) {
+    text.add("In settling it, protected places were honoured first.\n")
+  }
+
+  text
 }

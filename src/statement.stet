@@ -36,6 +36,11 @@ fn building_lines(converted: Conversion, spot: Spot) -> Text {
   new_place = converted.new_place(spot)
   var text = "  {building}: place {spot.at + 1} before, place {new_place + 1} now, of {size}\n"
 
+  if converted.protected.get(spot) is some(place) {
+    outcome = if place.is_kept() { "" } else { ", but gave way to other protected places" }
+    text.add("    This place was protected{outcome}.\n")
+  }
+
   for other in reverse converted.overtakers_at(spot) {
     text.add(
       "    Member {converted.register.people[other].member} was behind you, and is now ahead.\n"
@@ -57,10 +62,15 @@ fn explanation(converted: Conversion, applicant: Applicant) -> Text {
 
   index = converted.contradictions[applicant] else panic("only a contradiction causes a reversal")
   size = converted.ranking.circles[index].size
-  """
+  var text = """
     You have been overtaken because the old lists disagreed about the order of {size} applicants,
     including you (contradiction {index + 1}). No single order could keep all their places, so it was
     settled by credited waiting time and by keeping the number of reversals down.
 
     """
+  if converted.has_holder[index] {
+    text.add("In settling it, protected places were honoured first.\n")
+  }
+
+  text
 }

@@ -1,12 +1,13 @@
 // The CSV files of a result. Ranks, places and contradictions are numbered from 1 here.
 import csv
 import ./conversion { Conversion }
-import ./queues { Applicant }
+import ./queues { Applicant, Spot }
 
-pub table Sheet | file_name: Str  | header: Str {
-  ranks         | "ranks.csv"     | "rank,member,name,credited_days,paused,contradiction"
-  choices       | "choices.csv"   | "member,building,old_place,new_place"
-  reversals     | "reversals.csv" | "building,overtaken_member,overtaken_name,by_member,by_name,contradiction"
+pub table Sheet | file_name: Str    | header: Str {
+  ranks         | "ranks.csv"       | "rank,member,name,credited_days,paused,contradiction"
+  choices       | "choices.csv"     | "member,building,old_place,new_place"
+  reversals     | "reversals.csv"   | "building,overtaken_member,overtaken_name,by_member,by_name,contradiction"
+  protections   | "protections.csv" | "member,building,old_place,new_place,reason,kept"
 }
 
 // Passes the file to `add` in pieces, since there can be millions of reversals.
@@ -25,6 +26,7 @@ pub fn write<E>(
       :ranks => write_rank(edit out, converted, applicant)
       :choices => write_choices(edit out, converted, applicant)
       :reversals => write_reversals(edit out, converted, applicant)
+      :protections => write_protections(edit out, converted, applicant)
     }
 
     add(out.take_text())
@@ -44,14 +46,24 @@ fn write_rank(edit out: csv.Writer, converted: Conversion, applicant: Applicant)
 }
 
 fn write_choices(edit out: csv.Writer, converted: Conversion, applicant: Applicant) {
+  for spot in converted.spots[applicant] { out.write_row(choice_cells(converted, applicant, spot)) }
+}
+
+fn write_protections(edit out: csv.Writer, converted: Conversion, applicant: Applicant) {
   for spot in converted.spots[applicant] {
-    out.write_row([
-      "{converted.register.people[applicant].member}",
-      converted.register.buildings[spot.building],
-      "{spot.at + 1}",
-      "{converted.new_place(spot) + 1}",
-    ])
+    place = converted.protected.get(spot) else continue
+    cells: List<Text> = [place.reason.name, if place.is_kept() { "yes" } else { "no" }]
+    out.write_row(choice_cells(converted, applicant, spot) + cells)
   }
+}
+
+fn choice_cells(converted: Conversion, applicant: Applicant, spot: Spot) -> List<Text> {
+  [
+    "{converted.register.people[applicant].member}",
+    converted.register.buildings[spot.building],
+    "{spot.at + 1}",
+    "{converted.new_place(spot) + 1}",
+  ]
 }
 
 fn write_reversals(edit out: csv.Writer, converted: Conversion, applicant: Applicant) {
