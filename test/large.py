@@ -1,7 +1,7 @@
 #!/usr/bin/env python3
 """Converts a large association with the built program, $PROGRAM, and checks the files it writes.
 
-To try another size: large.py APPLICANTS BUILDINGS PERCENT_LATE
+To try another size: large.py APPLICANTS BUILDINGS PERCENT_LATE [FRONT PROMISES]
 """
 import bisect
 import collections
@@ -13,7 +13,8 @@ import subprocess
 import sys
 import time
 
-applicants, buildings, percent_late = map(int, sys.argv[1:] or (10_000, 100, 5))
+applicants, buildings, percent_late = map(int, sys.argv[1:4] or (10_000, 100, 5))
+front, promise_count = map(int, sys.argv[4:] or (0, 0))
 rng = random.Random(1)
 changeover = datetime.date(2027, 2, 1)
 
@@ -48,8 +49,38 @@ with open("lists.csv", "w") as lists:
             old[building, member] = position
             print(building, position, member, f"Name {member}", joined, sep=",", file=lists)
 
-started = time.monotonic()
+# A plain model of the turns. Only holders bind anyone, and each of them gets a number in which bit n
+# is set if they're bound to rank before member n, directly or through others.
+standing = {building: [member for _, member in sorted(entries)] for building, entries in signups.items()}
+bound_after, protected = {}, {}
+
+
+def bound_before(building, holder):
+    return {other for other in standing[building][old[building, holder]:] if bound_after.get(other, 0) >> holder & 1}
+
+
+def protect(building, holder, reason):
+    gives_way_to, after = bound_before(building, holder), 0
+    for other in set(standing[building][old[building, holder]:]) - gives_way_to:
+        after |= 1 << other | bound_after.get(other, 0)
+    for one, own in bound_after.items():
+        if own >> holder & 1:
+            bound_after[one] = own | after
+    bound_after[holder] = bound_after.get(holder, 0) | after
+    protected[building, holder] = (reason, gives_way_to)
+
+
 arguments = f"lists.csv --pauses pauses.csv --date {changeover} --out result".split()
+if front:
+    arguments += f"--front {front} --promises promises.csv".split()
+    with open("promises.csv", "w") as promises:
+        print("member,building", file=promises)
+        for building, member in rng.sample(sorted(old), promise_count):
+            if not bound_before(building, member):
+                protect(building, member, "promise")
+                print(member, building, sep=",", file=promises)
+
+started = time.monotonic()
 subprocess.run([os.environ["PROGRAM"], *arguments], check=True)
 print(f"It took {time.monotonic() - started:.1f} s.", flush=True)
 
@@ -93,3 +124,19 @@ for queues in (old_lists, map(sorted, old_lists)):
             last = max(last, at)
     for at, own in enumerate(seniority):
         assert all(other < own for other in seniority[free_from[at]:at]), ranked[at]
+
+# Each protected place is overtaken by just those to whom the model says that it gives way.
+if front:
+    turns = [(place, seniority[rank[member] - 1], building, member)
+             for (building, member), place in old.items() if place <= front]
+    for *_, building, member in sorted(turns):
+        if (building, member) not in protected:
+            protect(building, member, "front")
+
+    expected = []
+    for (building, member), (reason, gives_way_to) in protected.items():
+        behind = standing[building][old[building, member]:]
+        assert {other for other in behind if rank[other] < rank[member]} == gives_way_to
+        expected.append((rank[member], building, reason, "no" if gives_way_to else "yes"))
+    assert sorted(expected) == [(rank[int(row["member"])], row["building"], row["reason"], row["kept"])
+                                for row in rows("protections.csv")]
