@@ -41,6 +41,32 @@ pub fn convert(take input: Register, front: Size) -> Conversion {
     }
   }
 
+  // The places that are reported as protected are the promised and front places, as their turns
+  // left them.
+  claim every building, list in result.register.queues.lists {
+    every at in 0..list.size {
+      result.protected.has(Spot { building, at })
+        == (at < front or result.register.promised().has(Spot { building, at }))
+    }
+  }
+
+  claim if protections.protect(
+    result.register.queues,
+    result.register.promised(),
+    front,
+  ) returns turns {
+    every spot, place in result.protected { place.spot == spot and turns.has(place) }
+  }
+
+  // Nobody overtakes a place that was promised, and any protected place is overtaken by just those
+  // to whom it gives way. So it's reported as kept just when nobody overtakes it.
+  claim every spot, place in result.protected {
+    named = result.overtakers[spot.building][spot.at]
+    (if result.register.promised().has(spot) { named.is_empty() })
+      and place.is_kept() == named.is_empty()
+      and are_the_same(place.gives_way_to, named)
+  }
+
   places = protections.protect(input.queues, input.promised(), front)
   ranked = ranking.rank(input.queues, places)
   contradictions = circle_numbers(input.queues, ranked.circles)
@@ -57,6 +83,18 @@ pub fn convert(take input: Register, front: Size) -> Conversion {
       building,
       at,
       overtakers[building][at],
+    )
+  }
+
+  prove every place in places {
+    are_the_same(place.gives_way_to, overtakers[place.spot.building][place.spot.at])
+  } by {
+    gives_way_just_as_bound(
+      input.queues,
+      places,
+      ranked.ranks,
+      place,
+      overtakers[place.spot.building][place.spot.at],
     )
   }
 
@@ -163,6 +201,31 @@ proof fn overtakers_share_a_number(
   require changes.are_overtakers(named, list, at, ranked.ranks)
 
   claim have_same_number(numbers, list[at], named)
+}
+
+pub spec fn are_the_same(these: [Applicant], those: [Applicant]) -> Bool {
+  these.is_empty() == those.is_empty() and every one: Applicant { these.has(one) == those.has(one) }
+}
+
+proof fn gives_way_just_as_bound(
+  queues: Queues,
+  places: [Protection],
+  ranks: [Int],
+  place: Protection,
+  named: [Applicant],
+) {
+  require places.has(place), ranks.all_distinct(rank => rank)
+  require every one in places { protections.obeys(ranks, queues, one) }
+  require protections.only_give_way_when_bound(queues, places)
+  require changes.are_overtakers(named, queues.lists[place.spot.building], place.spot.at, ranks)
+  claim are_the_same(place.gives_way_to, named)
+
+  prove every other in named { place.gives_way_to.has(other) }
+  prove every other in place.gives_way_to {
+    other < ranks.size and ranks[other] <= ranks[place.holder] and other != place.holder
+  }
+
+  prove every other in place.gives_way_to { named.has(other) }
 }
 
 pub fn Conversion.overtakers_at(self, spot: Spot) -> [Applicant] {

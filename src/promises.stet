@@ -25,6 +25,10 @@ pub fn problems(given: Register) -> List<Text> {
 // Returns promised places of which each is ahead of the next one's holder, and the last is ahead of
 // the first one's. None of them could be left out.
 fn find_circle(queues: Queues, promised: [Spot]) -> List<Spot>? {
+  claim if result is some(circle) {
+    is_circle(queues, circle) and every spot in circle { promised.has(spot) }
+  }
+
   places = Set.of(promised).keys().sorted_by(spot => (spot.building, spot.at))
   spots = queues.spots()
 
@@ -40,6 +44,22 @@ fn find_circle(queues: Queues, promised: [Spot]) -> List<Spot>? {
   none
 }
 
+spec fn is_circle(queues: Queues, places: [Spot]) -> Bool {
+  places.size > 0
+    and is_ahead_of_holder(queues, places[places.size - 1], places[0])
+    and every i in 1..places.size { is_ahead_of_holder(queues, places[i - 1], places[i]) }
+}
+
+spec fn is_ahead_of_holder(queues: Queues, place: Spot, other: Spot) -> Bool {
+  other.building < queues.lists.size
+    and other.at < queues.lists[other.building].size
+    and any spot: Spot {
+      queues.stands_at(queues.lists[other.building][other.at], spot)
+        and spot.building == place.building
+        and spot.at > place.at
+    }
+}
+
 // The index of the last of the sorted `places` that's ahead of `spot` in its queue.
 fn nearest_ahead(places: [Spot], spot: Spot) -> Int? {
   at = places.partition_point(place => (place.building, place.at) < (spot.building, spot.at)) - 1
@@ -48,8 +68,17 @@ fn nearest_ahead(places: [Spot], spot: Spot) -> Int? {
 
 // Goes around the circle by the longest steps, and closes it as soon and as tightly as it can.
 fn without_detours(queues: Queues, spots: [List<Spot>], circle: [Spot]) -> List<Spot> {
+  proved require every one, own in spots {
+    every spot in own { queues.stands_at(one, spot) }
+  }
+
+  claim is_circle(queues, result) and every spot in result { circle.has(spot) }
+
   var path: List<Spot> = [circle[0]]
   loop {
+    invariant path.size > 0 and every spot in path { circle.has(spot) }
+    invariant every i in 1..path.size { is_ahead_of_holder(queues, path[i - 1], path[i]) }
+
     last = path[path.size - 1]
     if path.find_last_where(place => binds_holder(queues, spots, last, place)) is some(start) {
       return path[start..]

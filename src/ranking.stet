@@ -27,6 +27,10 @@ pub fn rank(queues: Queues, protected: [Protection] = []) -> Ranking {
   }
 
   claim only_reverses_contradictions(queues, result.ranks)
+  claim every place in protected {
+    if queues.stands_at(place.holder, place.spot) { protections.obeys(result.ranks, queues, place) }
+  }
+
   claim seniority.is_respected(queues, result.ranks)
   claim circles.are_the_contradictions(queues, result.circles)
 

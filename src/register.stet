@@ -261,11 +261,27 @@ fn promise_problems(promises: [PromiseEntry], entries: [Entry]) -> List<Text> {
 
 // Finds the place that each row promises.
 fn promises_of(promises: [PromiseEntry], old_lists: [List<Entry>]) -> List<Promise> {
+  claim result.size == promises.size and every index, promise in result {
+    promise.origin == promises[index].origin
+      and is_place_of(
+        promise.spot,
+        promises[index].member,
+        unicode.name_key(promises[index].building),
+        old_lists,
+      )
+  }
+
   if promises.is_empty() { return [] }
   var spots = Map<(Int, Text), Spot>()
   for building, list in old_lists {
+    invariant every row, spot in spots { is_place_of(spot, row.0, row.1, old_lists) }
+
     key = unicode.name_key(list[0].building)
-    for at, entry in list { spots[(entry.member, key)] = Spot { building, at } }
+    for at, entry in list {
+      invariant every row, spot in spots { is_place_of(spot, row.0, row.1, old_lists) }
+
+      spots[(entry.member, key)] = Spot { building, at }
+    }
   }
 
   promises.map(promise => Promise {
@@ -273,6 +289,13 @@ fn promises_of(promises: [PromiseEntry], old_lists: [List<Entry>]) -> List<Promi
     spot: spots.get((promise.member, unicode.name_key(promise.building)))
       else panic("every promise is for a place on a list"),
   })
+}
+
+spec fn is_place_of(spot: Spot, member: Int, key: Str, old_lists: [List<Entry>]) -> Bool {
+  spot.building < old_lists.size
+    and spot.at < old_lists[spot.building].size
+    and old_lists[spot.building][spot.at].member == member
+    and unicode.name_key(old_lists[spot.building][0].building) == key
 }
 
 fn people_of(entries: [Entry], pauses: [PauseEntry], changeover: Date) -> List<Person> {
