@@ -219,13 +219,6 @@ proof fn gives_way_just_as_bound(
   require protections.only_give_way_when_bound(queues, places)
   require changes.are_overtakers(named, queues.lists[place.spot.building], place.spot.at, ranks)
   claim are_the_same(place.gives_way_to, named)
-
-  prove every other in named { place.gives_way_to.has(other) }
-  prove every other in place.gives_way_to {
-    other < ranks.size and ranks[other] <= ranks[place.holder] and other != place.holder
-  }
-
-  prove every other in place.gives_way_to { named.has(other) }
 }
 
 pub fn Conversion.overtakers_at(self, spot: Spot) -> [Applicant] {

@@ -277,11 +277,7 @@ fn promises_of(promises: [PromiseEntry], old_lists: [List<Entry>]) -> List<Promi
     invariant every row, spot in spots { is_place_of(spot, row.0, row.1, old_lists) }
 
     key = unicode.name_key(list[0].building)
-    for at, entry in list {
-      invariant every row, spot in spots { is_place_of(spot, row.0, row.1, old_lists) }
-
-      spots[(entry.member, key)] = Spot { building, at }
-    }
+    for at, entry in list { spots[(entry.member, key)] = Spot { building, at } }
   }
 
   promises.map(promise => Promise {
