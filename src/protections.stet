@@ -89,6 +89,13 @@ pub fn protect(queues: Queues, promised: [Spot], front: Size) -> List<Protection
   in_turn = turns(queues, promises, front)
   for turn, spot in in_turn {
     invariant found.size == turn and every i, place in found { place.spot == in_turn[i] }
+
+    // Saying this at each turn keeps the proof of the turns' order quick.
+    invariant every place in found {
+      queues.stands_at(place.holder, place.spot)
+        and (place.reason is :promise) == promises.has(place.spot)
+    }
+
     invariant by_building.size == queues.lists.size and every building, places in by_building {
       every place in places { place.spot.building == building and found.has(place) }
     }
@@ -122,6 +129,16 @@ spec fn has_turn(queues: Queues, promises: Set<Spot>, front: Int, spot: Spot) ->
 fn turns(queues: Queues, promises: Set<Spot>, front: Size) -> List<Spot> {
   claim result.all_distinct(spot => spot)
   claim every spot: Spot { result.has(spot) == has_turn(queues, promises, front, spot) }
+  claim every j in 0..result.size {
+    every i in 0..j {
+      (one, other) = (result[i], result[j])
+      promises.has(one)
+        or (not promises.has(other)
+          and (one.at < other.at
+            or (one.at == other.at
+              and queues.lists[one.building][one.at] <= queues.lists[other.building][other.at])))
+    }
+  }
 
   var found = List<Spot>()
   for building, list in queues.lists {
@@ -147,6 +164,7 @@ fn turns(queues: Queues, promises: Set<Spot>, front: Size) -> List<Spot> {
   found.sorted_by(spot => (not promises.has(spot), spot.at, queues.lists[spot.building][spot.at]))
 }
 
+// Whether the ranks obey all these places, in the terms that the search below has.
 spec fn follows(ranks: [Int], spots: [List<Spot>], by_building: [List<Protection>]) -> Bool {
   every one, own in spots {
     every spot in own {

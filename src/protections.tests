@@ -35,6 +35,12 @@ test "a promised front place and a repeated promise count once" {
     == [(1, :promise), (0, :front)]
 }
 
+test "the order of the promises changes nothing" (seed: u64) {
+  queues = random_queues(seed, 12, 6, 8)
+  promised = random_promises(seed, queues, 8)
+  expect protect(queues, promised.reversed(), 2) == protect(queues, promised, 2)
+}
+
 test "the places are those of a plain model" (seed: u64) {
   queues = each(random_queues(seed, 12, 6, 8), random_queues(seed, 30, 25, 4))
   (promised, front) = (random_promises(seed, queues, each(0, 8)), each(0, 2, 100))
