@@ -20,7 +20,7 @@ data Options {
   pauses: List<cli.File>,  // a CSV file with the columns member, from and to
   buildings: List<cli.File>,  // a CSV file with the column building, which names them all
   promises: List<cli.File>,  // a CSV file with the columns member and building: places to keep
-  front: Front?,  // protect places 1 to N in every building, where N is at most 100
+  front: Front?,  // protect places 1 to N in every building
   date: Date,  // the day of the changeover, such as 2027-02-01
   out: cli.File,  // the folder to create for the result
 }

@@ -117,8 +117,8 @@ fn search(
 
   stretches = stretches_by_leader(queues, leaders)
   insides = groups.map(members => Queues(members.size, stretches[leaders[members[0]]]))
-  all_bound = bindings_by_leader(queues, protected, leaders)
-  bound = groups.map(members => all_bound[leaders[members[0]]])
+  var by_leader = bindings_by_leader(queues, protected, leaders)
+  bound = groups.map(members => replace(edit by_leader[leaders[members[0]]], Bindings()))
   var orders = List.filled_by(groups.size, at => settle(insides[at], bound[at]))
   loop {
     order = merge_settled(queues, settled(queues, leaders, groups, orders))
