@@ -22,6 +22,7 @@ CSV files in UTF-8, with commas or semicolons. Dates in them are `2019-03-31`, `
 | The lists, in one file or several | `building`, `position`, `member`, `name`, `joined` | The lowest position is the front of the queue. |
 | `--pauses`, if there are any | `member`, `from`, `to` | Both days are paused. Leave `to` blank if the pause is still going on. |
 | `--buildings`, which is recommended | `building` | All the association's buildings. A list row for any other is refused. |
+| `--promises`, if there are any | `member`, `building` | Places that the board has promised. See "Protecting places". |
 
 **Give `--buildings`.** Without it, a misspelled name, such as Solgaarden for Solgården, is another
 building, so its applicant can be overtaken without being told. The option only refuses, and changes
@@ -42,26 +43,66 @@ result appears there whole or not at all.
 | `ranks.csv` | Each applicant's rank, credited days, whether they're paused, and which contradiction they're caught in |
 | `choices.csv` | Each applicant's buildings, with the old and the new place |
 | `reversals.csv` | Who is overtaken by whom, in which building |
+| `protections.csv` | With `--promises` or `--front`, each protected place, why it's protected, and whether it was kept |
 | `statements/MEMBER.txt` | The applicant's before-and-after statement, which gives other people only by member number |
 
 It exits with 1 for mistakes in the rows, which it lists by file and line, with 2 for a wrong option
 or a file that can't be read, and with 3 if the result can't be written.
+
+## Protecting places
+Two options protect places, alone or together:
+
+    tmp/main example/lists.csv --pauses example/pauses.csv --promises example/promises.csv \
+      --front 2 --date 2027-02-01 --out tmp/protected
+
+prints
+
+    Ranked 5 applicants for 3 buildings.
+    Settled 1 contradiction among 3 applicants.
+    1 applicant is overtaken, in 1 reversal. See reversals.csv.
+    Protected places: 5 kept, 1 gave way.
+
+**`--promises FILE`** binds each member in it to rank before everyone who stood behind them in that
+building. It may be repeated. A promise is always kept, or else the run is refused: either because its
+member isn't on that list, or because some promises form a circle. Then the message names the promises
+in one circle. There may be other circles, which show once the board has settled that one.
+
+**`--front N`** protects old places 1 to N in every building, paused members included. N is from
+1 to 100. Front places can clash, so they take turns, after all promises: the lowest old place first,
+then more credited time, then the lower member number. At its turn, a place binds its holder to rank
+before everyone who stood behind them there, except those who are already bound to rank before the
+holder, directly or through others. If there are any such, the place **gives way**, and is overtaken by
+those alone. Otherwise it's **kept**, and nobody overtakes it.
+
+Above, Cai's promise in Solgården binds Cai before Anne, and Bo's place 1 in Havnen binds Bo before
+Cai. So when the turn comes to Anne's place 2 in Engen, Bo is already bound to rank before her, and her
+place gives way to him. Anyone else who stood behind her there would still have to rank after her.
+
+Protection can cost more reversals further back. A holder's statement says which of their places were
+protected, and whether they gave way.
 
 ## How it ranks
 1. **Credited time** is the days from a member's earliest sign-up to the changeover, less paused days.
 2. **A contradiction** is a group in which the lists put everyone before everyone else, as when Anne
    is ahead of Bo, Bo of Cai, and Cai of Anne. It's settled with as few reversals as can be found,
    and among equals, so that juniors overtake seniors least often. A senior has more credited time.
+   Only orders that obey every binding of a protected place are considered.
    - Up to 12 people get the fewest reversals possible.
    - A larger group starts from its lists, with the longest wait going first wherever they block each
-     other. Then one person is moved at a time, until no move helps. That may not be the fewest
-     possible, but is never more than ranking the group by credited time alone would cause.
+     other, and with holders of protected places brought forward as far as they have to be. Then one
+     person is moved at a time, until no move helps. That may not be the fewest possible. But unless
+     someone in the group holds a protected place, it's never more than ranking the group by credited
+     time alone would cause.
 3. **The next rank** always goes to the longest credited time among those who have nobody left ahead
    of them in any building, either on the old lists, or on the lists as step 2 settled them. If that
    opens up a move that helps, the moves go on from there, until the final ranks leave none.
 
 A generated association of 30,000 applicants and 200 buildings, nearly all in one contradiction,
 took 6 seconds. One of 100,000 and 400, with 4.6 million reversals, took 55 seconds and 260 MB.
+
+One of 20,000 and 60 took 6 seconds, with or without `--front 20`. With its lists in unrelated orders,
+and 10 million reversals, it took about 50 either way. With `--front 100`, the one of 100,000 took 90
+seconds and 810 MB.
 
 ## How sure it is
 The proofs begin at the rows as they were parsed, and end at the values that the files are written
@@ -76,7 +117,10 @@ from. They cover runs that finish, and don't show that the program never stops w
 - Seniority goes by credited days, and then by the lower member number.
 - Rows that could be parsed are refused just when a list has a member or a position twice, a sign-up
   is after the changeover, a sign-up or a pause begins before the earliest year allowed, a pause is
-  for someone who is on no list, or `--buildings` is given and a row's building isn't among them.
+  for someone who is on no list, `--buildings` is given and a row's building isn't among them, or a
+  promise's member isn't on that building's list. Circles of promises are looked for after that.
+- Each promise is for the place that its member has in its building.
+- Promises that are refused as a circle really form one.
 - With `--buildings`, there's no queue for a building that isn't among them.
 - Nobody is credited with more than 101 years of 366 days.
 
@@ -89,6 +133,7 @@ only tested.
 - A junior only gets a rank before a senior while somebody who stood ahead of that senior has none.
 - The contradictions that are found are all the real ones, each with just its own members. None is
   found just when nobody is overtaken.
+- A protected place is overtaken by nobody but those to whom it gives way.
 
 **Proved,** of what follows from such a ranking:
 - Each applicant has one place in each queue that they stood in, and none in any other. The new place
@@ -97,12 +142,19 @@ only tested.
 - The number of reversals, and the number of people whom an applicant has moved ahead of, are right.
 - Contradictions are numbered in the order of their most senior members. Each applicant has the number
   of their own, or none, and whoever overtakes them has the same one.
+- The protected places are just the promised ones and the first N of each queue, once each, and they
+  take their turns in the order given above.
+- Nobody overtakes a promised place. A front place counts as kept just when nobody overtakes it.
+- A front place that gives way is overtaken only by those whom promises and earlier turns had bound to
+  rank before its holder.
 
 **Only tested:**
 - Parsing the files into rows without losing any, which spellings are one building, and which name a
   member gets.
-- That a refusal lists every too-early date and unknown building, and that `--buildings` changes
-  nothing in a result.
+- That a refusal lists every too-early date, unknown building and promise that isn't on its list, and
+  that `--buildings` changes nothing in a result.
+- That promises which can't all be kept are always refused, that the circle has no promise to spare,
+  and that the message has the right files and lines.
 - The order inside a contradiction: how few the reversals are, that no single move would remove one,
   and how ties go.
 - That the next rank goes to the most senior who is free on the settled lists.

@@ -61,6 +61,17 @@ echo Havnen >> buildings.csv
 expect_exit 0 "$PROGRAM" lists.csv --buildings buildings.csv --date 2027-02-01 --out listed
 diff -r result listed
 
+printf 'member,building\n1,Engen\n' > promises.csv
+expect_exit 0 "$PROGRAM" lists.csv --promises promises.csv --front 1 --date 2027-02-01 --out protected
+expect_text out 'Protected places: 1 kept, 1 gave way.'
+expect_text protected/protections.csv '2,Havnen,1,2,front,no'
+expect_private protected protected/*
+
+echo 2,Havnen >> promises.csv
+expect_exit 1 "$PROGRAM" lists.csv --promises promises.csv --date 2027-02-01 --out clash
+expect_text err 'promises.csv:3: member 2 must stay ahead of member 1 in Havnen'
+test ! -e clash
+
 expect_exit 2 "$PROGRAM" missing --date 2027-02-01 --out other
 expect_text err 'no such file or folder'
 

@@ -1,0 +1,2 @@
+member,building
+1003,Solgården
