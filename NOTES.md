@@ -1,10 +1,10 @@
 # Notes
 
 ## Open questions about the spec
-- No statement says who else is protected, but a reader can sometimes work it out. Whoever overtakes a
-  place that gave way holds a protected place somewhere, and so does the other one in a contradiction
-  of two, if I hold none and am told that protected places were honoured first. Is that acceptable?
-  For now the statements still give every overtaker's member number.
+- Should a row that `--drop-repeats` drops still count as a sign-up? The ticket only takes away its
+  place. For now it counts, because of rule 6: if it's the member's earliest, their wait starts there,
+  and its date is refused if it's too early or after the changeover. Deleting the row by hand would
+  lose those days.
 
 ## Rules that must always hold
 1. I get exactly one rank, and nobody else has it.
@@ -21,8 +21,11 @@
 12. If my place was promised, or is reported as kept, nobody overtakes me in that building.
 13. If my front place gives way, I'm overtaken there only by those whom promises and earlier turns had
     bound to rank before me.
+14. However many rows I had for a building, I have one place there, and my old place is that of my
+    foremost row.
+15. No row is dropped without a warning, and the summary counts just those rows.
 
-Rules 1 to 11 hold with `--promises` and `--front` too.
+Each rule holds whichever options are given together.
 
 ## Other rules
 - A member number is digits, and leading zeros don't count: 007 and 7 are one member, written as 7.
@@ -40,11 +43,16 @@ Rules 1 to 11 hold with `--promises` and `--front` too.
   invisible characters are one building. It's spelled as in its front row, with single plain spaces.
   The names in a buildings or promises file match in the same way, and their spelling is never used.
 - Positions may have gaps. The result and `--front` count places from 1 without them.
-- These are refused: a member twice on one list, a position that's used twice, a sign-up after the
-  changeover, a pause that ends before it begins, a pause for someone who is on no list, and a name or
-  a building that's blank or has a control character.
-- A member number with several names only gets a warning, and the name from the latest sign-up. Of two
-  on that day, it gets the one that sorts last.
+- These are refused: a member twice on one list without `--drop-repeats`, a position that two rows which
+  stay both use, a sign-up after the changeover, a pause that ends before it begins, a pause for someone
+  who is on no list, and a name or a building that's blank or has a control character.
+- With `--drop-repeats`, a member's foremost row for a building stays: the one with the lowest position,
+  and of those the first one read. Old places, queue sizes and `--front` count only the rows that stay.
+- The warnings about dropped rows come in the order in which the rows were read, before the result is
+  written, and spell the building as the dropped row does. A refused run gives none.
+- A member number with several names only gets a warning, and the name from the latest sign-up, even if
+  that row is dropped. Of two on that day, it gets the one that sorts last. But several names on one list
+  are refused, even with `--drop-repeats`, at each row whose name isn't the foremost row's.
 - Pauses may overlap, and may reach outside the wait. The day of sign-up is credited, and the day of
   the changeover isn't.
 - A list, pauses, buildings or promises file may have its columns in any order, and others beside
@@ -61,9 +69,11 @@ Rules 1 to 11 hold with `--promises` and `--front` too.
 - A repeated promise counts once, and a circle of promises names its first row. The circle has no
   promise to spare: without any one of them, the others in it could all be kept.
 - A promises file with only a header protects nothing, but still gives `protections.csv` and the
-  summary's last line. That line counts promises among the kept places.
+  summary's line on protected places. That line counts promises among the kept places.
 - A statement says that protected places were honoured first if the applicant is overtaken and anyone
   in their contradiction holds one, in any building, even the applicant, and even if it gave way.
+- A statement gives every overtaker's member number, though a reader can sometimes work out from it
+  that somebody holds a protected place. The owner has settled that this is acceptable.
 - The CSV files use the first list's separator and begin with a byte-order mark. A cell that a
   spreadsheet would run as a formula gets a ' in front.
 - The CSV files are for the new system, so member numbers and buildings are written plainly, though a
