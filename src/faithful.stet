@@ -5,6 +5,19 @@ import ./queues { Applicant }
 import ./records { Entry, PauseEntry, PromiseEntry }
 import ./register { Person, Register }
 
+// Whether the rows can all be true, apart from the places of any that are dropped.
+pub spec fn can_be_queued(
+  entries: [Entry],
+  pauses: [PauseEntry],
+  changeover: Date,
+  drop_repeats: Bool,
+) -> Bool {
+  if not drop_repeats { return are_consistent(entries, pauses, changeover) }
+  are_consistent(kept_rows(entries), pauses, changeover)
+    and have_one_name_per_list(entries)
+    and every entry in entries { entry.joined <= changeover }
+}
+
 // Whether the rows can all be true.
 pub spec fn are_consistent(entries: [Entry], pauses: [PauseEntry], changeover: Date) -> Bool {
   (every entry in entries { entries.count_of(entry) == 1 and entry.joined <= changeover })
@@ -18,6 +31,36 @@ pub spec fn are_consistent(entries: [Entry], pauses: [PauseEntry], changeover: D
 
 spec fn clash(a: Entry, b: Entry) -> Bool {
   is_for(a, b.building) and (a.member == b.member or a.position == b.position)
+}
+
+pub spec fn is_same_choice(a: Entry, b: Entry) -> Bool {
+  a.member == b.member and is_for(a, b.building)
+}
+
+// Whether none of the member's rows for that building has a lower position, or has the same and was
+// read first.
+pub spec fn is_foremost(entries: [Entry], at: Int) -> Bool {
+  0 <= at < entries.size and every i, other in entries {
+    if is_same_choice(other, entries[at]) {
+      entries[at].position < other.position or (entries[at].position == other.position and at <= i)
+    }
+  }
+}
+
+pub spec fn kept_rows(entries: [Entry]) -> [Entry] {
+  range_list(0, entries.size).filter(at => is_foremost(entries, at)).map(at => entries[at])
+}
+
+pub spec fn dropped_rows(entries: [Entry]) -> [Entry] {
+  range_list(0, entries.size).filter(at => not is_foremost(entries, at)).map(at => entries[at])
+}
+
+pub spec fn have_one_name_per_list(entries: [Entry]) -> Bool {
+  every a in entries {
+    every b in entries {
+      if is_same_choice(a, b) { unicode.name_key(a.name) == unicode.name_key(b.name) }
+    }
+  }
 }
 
 // Whether no sign-up or pause begins in a year that's more than 100 below the changeover's.
@@ -61,16 +104,23 @@ pub spec fn is_the_register(
   entries: [Entry],
   pauses: [PauseEntry],
   changeover: Date,
+  drop_repeats: Bool,
 ) -> Bool {
   (people, buildings, lists) = (register.people, register.buildings, register.queues.lists)
+  queued = if drop_repeats { kept_rows(entries) } else { entries }
   register.changeover == changeover
+    and (if drop_repeats {
+      register.dropped == dropped_rows(entries)
+    } else {
+      register.dropped.is_empty()
+    })
     and are_the_members(people, entries)
     and are_by_seniority(people)
     and (every one in people { is_credited(one, entries, pauses, changeover) })
     and are_the_buildings(buildings, entries)
     and register.queues.applicant_count == people.size
     and lists.size == buildings.size
-    and every building, list in lists { is_the_queue(list, buildings[building], people, entries) }
+    and every building, list in lists { is_the_queue(list, buildings[building], people, queued) }
 }
 
 // Each member number in the entries is one person, and there's nobody else.

@@ -1,4 +1,4 @@
-// Joins the entries by member number. No person or queue depends on the order of the rows or files.
+// Joins the entries by member number. No credit or place depends on the order of the rows or files.
 part register_lemmas
 
 import time { Date }
@@ -6,6 +6,7 @@ import unicode
 import ./faithful
 import ./queues { Applicant, Queues, Spot }
 import ./records { Entry, Origin, PauseEntry, PromiseEntry, Source }
+import ./repeats
 import ./waiting { Pause }
 
 pub data Person {
@@ -26,6 +27,7 @@ pub data Register {
   buildings: List<Text>,
   queues: Queues,
   promises: List<Promise>,  // One for each row, so a place may be repeated.
+  dropped: List<Entry>,     // The repeated rows that have no place, as they were read.
 }
 
 pub fn Register.promised(self) -> List<Spot> { @promises.map(promise => promise.spot) }
@@ -39,11 +41,12 @@ pub fn read(
   building_files: [Source],
   promise_files: [Source],
   changeover: Date,
+  drop_repeats: Bool = false,
 ) -> Register {
   claim if records.read_all(lists, pause_files, building_files, promise_files) returns given {
     succeeds
       == (given.problems.is_empty()
-        and faithful.are_consistent(given.entries, given.pauses, changeover)
+        and faithful.can_be_queued(given.entries, given.pauses, changeover, drop_repeats)
         and faithful.have_possible_years(given.entries, given.pauses, changeover)
         and faithful.are_on_the_lists(given.promises, given.entries)
         and (building_files.is_empty() or faithful.are_listed(given.entries, given.buildings)))
@@ -51,7 +54,7 @@ pub fn read(
 
   claim if succeeds
       and records.read_all(lists, pause_files, building_files, promise_files) returns given {
-    faithful.is_the_register(result, given.entries, given.pauses, changeover)
+    faithful.is_the_register(result, given.entries, given.pauses, changeover, drop_repeats)
       and faithful.has_the_promises(result, given.promises)
   }
 
@@ -73,7 +76,7 @@ pub fn read(
   // The checks across rows would be misled by the rows that are missing.
   if not found.problems.is_empty() { fail BadInput { problems: found.problems } }
   listed: [Text]? = if building_files.is_empty() { none } else { found.buildings }
-  register = join(found.entries, found.pauses, found.promises, listed, changeover)
+  register = join(found.entries, found.pauses, found.promises, listed, changeover, drop_repeats)
   prove every one in register.people { one.credited_days <= 101 * 366 } by {
     credit_is_limited(one, found.entries, found.pauses, changeover)
   }
@@ -87,26 +90,33 @@ fn join(
   promises: [PromiseEntry],
   listed: [Text]?,
   changeover: Date,
+  drop_repeats: Bool,
 ) -> Register {
   claim succeeds
-    == (faithful.are_consistent(entries, pauses, changeover)
+    == (faithful.can_be_queued(entries, pauses, changeover, drop_repeats)
       and faithful.have_possible_years(entries, pauses, changeover)
       and faithful.are_on_the_lists(promises, entries)
       and if listed is some(names) { faithful.are_listed(entries, names) })
   claim if succeeds {
-    faithful.is_the_register(result, entries, pauses, changeover)
+    faithful.is_the_register(result, entries, pauses, changeover, drop_repeats)
       and faithful.has_the_promises(result, promises)
   }
 
+  // A dropped row only loses its place. It's still a sign-up, so all but the queues use `entries`.
+  repeated = if drop_repeats { repeats.find(entries) } else { repeats.Repeats {} }
+  queued: [Entry] = if drop_repeats { repeated.kept } else { entries }
+
   var problems = List<Text>()
-  old_lists = lists_of(entries)
+  old_lists = lists_of(queued)
   for at, list in old_lists {
     invariant problems.is_empty() == every i in 0..at { is_sound(old_lists[i], changeover) }
 
     problems += list_problems(list, changeover)
   }
 
-  proof sound_lists_are_consistent(old_lists, entries, changeover)
+  proof sound_lists_are_consistent(old_lists, queued, changeover)
+  problems += repeated.problems
+  problems += repeated.dropped.filter_map(entry => late_problem(entry, changeover))
   problems += pause_problems(pauses, entries)
   problems += year_problems(entries, pauses, changeover)
   if listed is some(names) { problems += building_problems(entries, names) }
@@ -117,9 +127,9 @@ fn join(
   buildings = old_lists.map(list => list[0].building)
   numbered = queues_of(old_lists, people)
   prove every building, list in numbered.lists {
-    faithful.is_the_queue(list, buildings[building], people, entries)
+    faithful.is_the_queue(list, buildings[building], people, queued)
   } by {
-    numbering_keeps_queue(list, old_lists[building], people, entries, changeover)
+    numbering_keeps_queue(list, old_lists[building], people, queued, changeover)
   }
 
   Register {
@@ -128,6 +138,7 @@ fn join(
     buildings,
     queues: numbered,
     promises: promises_of(promises, old_lists),
+    dropped: repeated.dropped,
   }
 }
 
@@ -202,12 +213,15 @@ fn list_problems(list: [Entry], changeover: Date) -> List<Text> {
       )
     }
 
-    if entry.joined > changeover {
-      problems.push("{entry.origin}: joined is after the changeover on {changeover}")
-    }
+    if late_problem(entry, changeover) is some(problem) { problems.push(problem) }
   }
 
   problems
+}
+
+fn late_problem(entry: Entry, changeover: Date) -> Text? {
+  if entry.joined <= changeover { return none }
+  "{entry.origin}: joined is after the changeover on {changeover}"
 }
 
 fn pause_problems(pauses: [PauseEntry], entries: [Entry]) -> List<Text> {

@@ -6,12 +6,14 @@ fn register_of(
   pauses: [Text] = [],
   buildings: [Text] = [],
   promises: [Text] = [],
+  drop_repeats: Bool = false,
 ) -> Register {
   list = Source { name: "lists", text: "building,position,member,name,joined\n" + lines.join("\n") }
   paused = Source { name: "pauses", text: "member,from,to\n" + pauses.join("\n") }
   building_files = buildings.map(name => Source { name: "buildings", text: "building\n{name}" })
   promised = Source { name: "promises", text: "member,building\n" + promises.join("\n") }
-  read([list], [paused], building_files, [promised], Date { year: 2027, month: 1, day: 31 })
+  changeover = Date { year: 2027, month: 1, day: 31 }
+  read([list], [paused], building_files, [promised], changeover, drop_repeats)
 }
 
 fn problems_in(
@@ -19,8 +21,9 @@ fn problems_in(
   pauses: [Text] = [],
   buildings: [Text] = [],
   promises: [Text] = [],
+  drop_repeats: Bool = false,
 ) -> List<Text> {
-  _ = register_of(lines, pauses, buildings, promises) catch e { return e.problems }
+  _ = register_of(lines, pauses, buildings, promises, drop_repeats) catch e { return e.problems }
   []
 }
 
@@ -195,5 +198,53 @@ test "one run lists each promise whose member isn't on that list, with the other
     "promises:4: member 9 isn't on the list for Engen",
     "promises:5: member 7 isn't on the list for Havnen",
     "promises:6: member 8 isn't on the list for Engen",
+  ]
+}
+
+test "those behind a dropped row move up, and a promise is for the place that stays" {
+  lines: List<Text> = [
+    "A,3,3,Cai,2020-01-03",
+    "A,2,1,Ann,2020-01-01",
+    "A,1,1,Ann,2020-01-01",
+    "A,2,2,Bo,2020-01-02",
+  ]
+  register = register_of(lines, promises: ["1,A", "3,A"], drop_repeats: true)
+  expect register.queues.lists == [[0, 1, 2]]
+  expect register.promised().map(spot => spot.at) == [0, 2]
+  expect register.dropped.map(entry => entry.origin.line) == [3]
+}
+
+test "without repeats, dropping them changes nothing" {
+  expect register_of(rows, drop_repeats: true) == register_of(rows)
+}
+
+test "a dropped row's sign-up is still credited, whichever row is read first" {
+  position = each(1, 2)
+  lines: List<Text> = ["A,1,1,Ann,2027-01-21", "A,{position},1,Ann,2027-01-01"]
+  expect register_of(lines, drop_repeats: true).people[0].credited_days == 30
+  expect register_of(lines.reversed(), drop_repeats: true).people[0].credited_days == 30
+}
+
+test "a building is spelled as in the front row that stays" {
+  lines: List<Text> = [
+    "ENGEN,2,1,Ann,2020-01-01", "Engen,1,1,Ann,2020-01-01", "engen,1,1,Ann,2020-01-01",
+  ]
+  expect register_of(lines, drop_repeats: true).buildings == ["Engen"]
+}
+
+test "one run lists the clashes of rows that stay, and the names and dates of dropped ones" {
+  lines: List<Text> = [
+    "A,1,1,Ann,2020-01-01",
+    "A,2,2,Bo,2020-01-01",
+    "A,2,1,Ann,2027-02-01",
+    "A,2,3,Cai,2020-01-01",
+    "A,3,1,Ann,1899-12-30",
+    "A,4,2,Dea,2020-01-01",
+  ]
+  expect problems_in(lines, drop_repeats: true) == [
+    "lists:5: position 2 in A is already taken, at lists:3",
+    "lists:7: member 2, Dea, is already on the list for A as Bo, at lists:3, so they may be two people",
+    "lists:4: joined is after the changeover on 2027-01-31",
+    "lists:6: joined is 1899-12-30, but the earliest year allowed is 1927",
   ]
 }
