@@ -1,5 +1,5 @@
 // onelist LIST... --date DATE --out FOLDER [--pauses FILE] [--buildings FILE] [--promises FILE]
-//   [--front N]
+//   [--front N] [--drop-repeats]
 import cli
 import csv
 import file_trees
@@ -21,6 +21,7 @@ data Options {
   buildings: List<cli.File>,  // a CSV file with the column building, which names them all
   promises: List<cli.File>,  // a CSV file with the columns member and building: places to keep
   front: Front?,  // protect places 1 to N in every building
+  drop_repeats: Bool,  // keep only a member's foremost row for each building
   date: Date,  // the day of the changeover, such as 2027-02-01
   out: cli.File,  // the folder to create for the result
 }
@@ -34,6 +35,7 @@ Options is cli.Cli {
   buildings as "--buildings FILE",
   promises as "--promises FILE",
   front as "--front N",
+  drop_repeats as "--drop-repeats",
   date as "--date DATE",
   out as "--out FOLDER"
 }
@@ -83,13 +85,16 @@ fn main() -> u8 {
     return 2
   }
 
-  input = register.read(lists, pauses, buildings, promise_files, options.date) catch e {
+  input = register.read(
+    lists, pauses, buildings, promise_files, options.date, options.drop_repeats,
+  ) catch e {
     return refuse(e.problems)
   }
 
   clash = promises.problems(input)
   if not clash.is_empty() { return refuse(clash) }
 
+  for row in input.dropped { complain("warning: {summary.dropped_row(row)}") }
   for warning in summary.warnings(input.people) { complain("warning: {warning}") }
   converted = conversion.convert(input, options.front else 0)
   sheets = Sheet.all.filter(sheet => sheet is not :protections or options.protects_places())
@@ -102,5 +107,6 @@ fn main() -> u8 {
 
   Console.print(summary.summary(converted))
   if options.protects_places() { Console.print(summary.protected_places(converted)) }
+  if options.drop_repeats { Console.print(summary.repeated_rows(converted)) }
   0
 }

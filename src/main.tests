@@ -630,3 +630,152 @@ test "with protected places, all that's written agrees with the model" (seed: u6
 test "whatever fails, a result with protected places is whole or missing" with scenarios {
   with_tool(() => check_all_or_nothing("{command} --front 2"))
 }
+
+fn run_dropping(rows: Str, options: Str = "") -> CommandResult {
+  write_file("lists.csv", header + rows)
+  run_command("lists.csv --date 2027-02-01 --out out --drop-repeats {options}")
+}
+
+fn drop_warning(origin: Str, member: Int, building: Str) -> Text {
+  "onelist: warning: {origin}: dropped a repeated row of member {member} for {building}\n"
+}
+
+const nobody_overtaken = "The old lists allow a common order, so nobody is overtaken.\n"
+
+test "a repeated row is dropped with --drop-repeats, and refused without" with scenarios {
+  rows = "Engen,1,1,Anne,2006-03-01\nEngen,2,2,Bo,2007-03-01\nEngen,3,1,Anne,2012-03-01\n"
+  with_tool(() => {
+    write_file("lists.csv", header + rows)
+    expect run_command("lists.csv --date 2027-02-01 --out out")
+      == refusal(["lists.csv:4: member 1 is already on the list for Engen, at lists.csv:2"])
+
+    expect run_dropping(rows) == CommandResult {
+      stdout: "Ranked 2 applicants for 1 building.\n{nobody_overtaken}Repeated rows dropped: 1.\n",
+      stderr: "onelist: warning: lists.csv:4: dropped a repeated row of member 1 for Engen\n",
+    }
+
+    expect rows_of("choices.csv") == ["1,Engen,1,1", "2,Engen,2,2"]
+  })
+}
+
+test "the lowest position stays, and a dropped row's may be another member's" with scenarios {
+  rows = """
+    Engen,9,1,Anne,2012-03-01
+    Engen,2,1,Anne,2006-03-01
+    Engen,5,2,Bo,2007-03-01
+    Engen,9,3,Cai,2008-03-01
+    Havnen,1,2,Bo,2007-03-01
+    Havnen,2,1,Anne,2006-03-01
+    """
+  with_tool(() => {
+    expect run_dropping(rows) == CommandResult {
+      stdout: "Ranked 3 applicants for 2 buildings.\nSettled 1 contradiction among 2 applicants.\n"
+        + "1 applicant is overtaken, in 1 reversal. See reversals.csv.\nRepeated rows dropped: 1.\n",
+      stderr: drop_warning("lists.csv:2", 1, "Engen"),
+    }
+
+    expect statement_of(3).contains("Engen: place 3 before, place 3 now, of 3\n")
+  })
+}
+
+test "repeats are found across files, however numbers and buildings are written" with scenarios {
+  more = """
+    ENGEN,1,001,Anne,01.03.2006
+    Engen,2,2,Bo,2007-03-01
+    Engen,3,3,Cai,2008-03-01
+    Engen,4,1,Anne,2012-03-01
+    """
+  with_tool(() => {
+    write_file("more.csv", header + more)
+    expect run_dropping("Engen,1,1,Anne,2006-03-01\nEngen,2,2,Bo,2007-03-01\n", "more.csv")
+      == CommandResult {
+        stdout: "Ranked 3 applicants for 1 building.\n{nobody_overtaken}Repeated rows dropped: 3.\n",
+        stderr: drop_warning("more.csv:2", 1, "ENGEN")
+          + drop_warning("more.csv:3", 2, "Engen")
+          + drop_warning("more.csv:5", 1, "Engen"),
+      }
+  })
+}
+
+test "--front counts only the rows that stay" with scenarios {
+  rows = """
+    Engen,1,1,Anne,2006-03-01
+    Engen,2,1,Anne,2006-03-01
+    Engen,3,2,Bo,2007-03-01
+    Engen,4,3,Cai,2008-03-01
+    Havnen,1,4,Dea,2009-03-01
+    Havnen,2,5,Eli,2010-03-01
+    Havnen,3,3,Cai,2008-03-01
+    Havnen,4,2,Bo,2007-03-01
+    Åen,1,4,Dea,2009-03-01
+    Åen,2,5,Eli,2010-03-01
+    Åen,3,3,Cai,2008-03-01
+    Åen,4,2,Bo,2007-03-01
+    """
+  with_tool(() => {
+    expect run_dropping(rows, "--front 2") == CommandResult {
+      stdout: "Ranked 5 applicants for 3 buildings.\nSettled 1 contradiction among 2 applicants.\n"
+        + "1 applicant is overtaken, in 2 reversals. See reversals.csv.\n"
+        + "Protected places: 6 kept, 0 gave way.\nRepeated rows dropped: 1.\n",
+      stderr: drop_warning("lists.csv:3", 1, "Engen"),
+    }
+  })
+}
+
+test "two names on one list are refused, since they may be two people" with scenarios {
+  rows = "Engen,1,1,Anne,2006-03-01\nEngen,2,2,Bo,2007-03-01\nEngen,3,1,Cai,2008-03-01\n"
+  with_tool(() => {
+    expect run_dropping(rows) == refusal([
+      "lists.csv:4: member 1, Cai, is already on the list for Engen as Anne, at lists.csv:2, so they may be two people",
+    ])
+    expect read_file("out/ranks.csv") is none
+  })
+}
+
+test "two names on different lists still only give a warning" with scenarios {
+  with_tool(() => {
+    outcome = run_dropping("A,1,1,Ann,2020-01-01\nA,2,1,ANN,2022-01-01\nB,1,1,Bo,2021-01-01\n")
+    expect outcome.exit_code == 0
+    expect outcome.stderr
+      == drop_warning("lists.csv:3", 1, "A")
+        + "onelist: warning: member 1, ANN, is also listed as Bo\n"
+  })
+}
+
+test "two rows that stay may not share a position" with scenarios {
+  rows = """
+    Engen,1,1,Anne,2006-03-01
+    Engen,2,2,Bo,2007-03-01
+    Engen,2,3,Cai,2008-03-01
+    Engen,3,1,Anne,2012-03-01
+    """
+  with_tool(() => {
+    expect run_dropping(rows)
+      == refusal(["lists.csv:4: position 2 in Engen is already taken, at lists.csv:3"])
+  })
+}
+
+test "the summary says so when no row is dropped" with scenarios {
+  rows = "Engen,1,1,Anne,2006-03-01\nEngen,2,2,Bo,2007-03-01\nHavnen,1,1,Anne,2006-03-01\n"
+  with_tool(() => {
+    expect run_dropping(rows) == printed(
+      "Ranked 2 applicants for 2 buildings.\n{nobody_overtaken}Repeated rows dropped: 0."
+    )
+  })
+}
+
+test "each of many dropped rows has a warning, and their count has a comma" with scenarios {
+  with_tool(() => {
+    outcome = run_dropping("Engen,1,1,Anne,2006-03-01\n".repeat(1205))
+    expect outcome.stdout.ends_with("\nRepeated rows dropped: 1,204.\n")
+    expect outcome.stderr
+      == List.filled_by(1204, at => drop_warning("lists.csv:{at + 3}", 1, "Engen")).join("")
+  })
+}
+
+test "--drop-repeats takes no value" with scenarios {
+  with_tool(() => {
+    expect run_command("{command} --drop-repeats=no").exit_code == 2
+    expect run_command("--drop-repeats {command}").exit_code == 0
+  })
+}

@@ -1,5 +1,6 @@
 // What the person who runs the command is told.
 import ./conversion { Conversion }
+import ./records { Entry }
 import ./register { Person }
 
 pub fn summary(converted: Conversion) -> Text {
@@ -28,6 +29,14 @@ pub fn protected_places(converted: Conversion) -> Text {
   kept = converted.protected.count((_, place) => place.is_kept())
   gave_way = converted.protected.size - kept
   "Protected places: {kept.with_commas()} kept, {gave_way.with_commas()} gave way."
+}
+
+pub fn repeated_rows(converted: Conversion) -> Text {
+  "Repeated rows dropped: {converted.register.dropped.size.with_commas()}."
+}
+
+pub fn dropped_row(row: Entry) -> Text {
+  "{row.origin}: dropped a repeated row of member {row.member} for {row.building}"
 }
 
 // Two names may be a marriage, or a mistyped number that has joined two people into one.
