@@ -231,15 +231,25 @@ fn expect_as_modeled(association: Association, options: Str = "", bound: Bound? 
   expect order.sorted() == everyone(association.members.size)
 
   expected = model.outcome(association, order, bound?.places else [])
+  var said = CommandResult { stdout: expected.summary() }
   if bound is some(bindings) {
     expect bindings.is_obeyed_by(order)
-    expect outcome == CommandResult { stdout: expected.summary() + expected.protection_summary() }
+    said.stdout += expected.protection_summary()
     expect rows_of("protections.csv") == expected.protection_rows()
   } else {
-    expect outcome == CommandResult { stdout: expected.summary() }
     expect read_file("out/protections.csv") is none
   }
 
+  if options.contains("--drop-repeats") {
+    dropped = model.dropped_rows([
+      ("more.csv", association.list_files[1]),
+      ("lists.csv", association.list_files[0]),
+    ])
+    said.stdout += "Repeated rows dropped: {dropped.size}.\n"
+    said.stderr = dropped.map(row => drop_warning(row.origin, row.member, row.building)).join("")
+  }
+
+  expect outcome == said
   expect rows_of("ranks.csv") == expected.rank_rows()
   expect rows_of("choices.csv") == expected.choice_rows()
   expect rows_of("reversals.csv") == expected.reversal_rows()
@@ -777,5 +787,21 @@ test "--drop-repeats takes no value" with scenarios {
   with_tool(() => {
     expect run_command("{command} --drop-repeats=no").exit_code == 2
     expect run_command("--drop-repeats {command}").exit_code == 0
+  })
+}
+
+test "with repeated rows, all that's written agrees with the model" (seed: u64) with scenarios {
+  association = model.association(seed, random_queues(seed, 20, 5, 12), max_repeats: 2)
+  with_tool(() => expect_as_modeled(association, "--drop-repeats"))
+}
+
+test "with repeated rows and protected places, it agrees with the model too" (seed: u64)
+    with scenarios {
+  association = model.association(seed, random_queues(seed, 20, 5, 12), max_repeats: 2)
+  promised = random_promises(seed, association.queues, 4)
+  with_tool(() => {
+    write_file("promises.csv", association.promises_file(promised))
+    options = "--drop-repeats --promises promises.csv --front 3"
+    expect_as_modeled(association, options, take_turns(association.queues, promised, 3))
   })
 }

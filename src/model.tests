@@ -21,8 +21,9 @@ fn date(day: Int) -> Date {
 }
 
 // Gives the people in `drawn` sign-ups and pauses, within so few days that ties and overlaps are
-// common. Positions have gaps, and the rows are spread over two files in any order.
-pub fn association(seed: u64, drawn: Queues) -> Association {
+// common. Positions have gaps, and the rows are spread over two files in any order. A place has up
+// to `max_repeats` more rows, each with its own sign-up, at its position or further back.
+pub fn association(seed: u64, drawn: Queues, max_repeats: Size = 0) -> Association {
   var rng = random.new(seed), members = List<Member>()
   var list_rows = List<Text>(), pause_rows = List<Text>()
   lists = drawn.lists.filter(list => not list.is_empty()).map(list => list.map(member_number))
@@ -30,9 +31,12 @@ pub fn association(seed: u64, drawn: Queues) -> Association {
     var signups = List<Int>()
     for building, list in lists {
       at = list.find(number) else continue
-      day = -rng.below(15)
-      signups.push(day)
-      list_rows.push("B{building},{at * 5},{number},N{number},{date(day)}")
+      for repeat in 0..=rng.below(max_repeats + 1) {
+        day = -rng.below(15)
+        position = at * 5 + if repeat == 0 { 0 } else { [0, 1, 5, 12][rng.below(4)] }
+        signups.push(day)
+        list_rows.push("B{building},{position},{number},N{number},{date(day)}")
+      }
     }
 
     joined = signups.min() else continue
@@ -80,6 +84,37 @@ pub fn Association.promises_file(self, promised: [Spot]) -> Text {
   })
 
   "building,member\n" + rows.join("")
+}
+
+pub data ListRow { origin: Text, building: Text, position: Int, member: Int }
+
+// The rows that --drop-repeats drops from these (name, text) files, as they're read.
+pub fn dropped_rows(files: [(Str, Str)]) -> List<ListRow> {
+  var rows = List<ListRow>(), dropped = List<ListRow>()
+  for (name, text) in files {
+    for at, line in text.lines()[1..] {
+      cells = line.split(',').list()
+      rows.push(ListRow {
+        origin: "{name}:{at + 2}",
+        building: cells[0],
+        position: cells[1].to_int() else panic("no position in {line}"),
+        member: cells[2].to_int() else panic("no member in {line}"),
+      })
+    }
+  }
+
+  for at, row in rows {
+    has_lower = rows.any(other => have_one_place(other, row) and other.position < row.position)
+    has_earlier =
+      rows[..at].any(other => have_one_place(other, row) and other.position == row.position)
+    if has_lower or has_earlier { dropped.push(row) }
+  }
+
+  dropped
+}
+
+fn have_one_place(a: ListRow, b: ListRow) -> Bool {
+  a.member == b.member and a.building == b.building
 }
 
 // The applicant whom a row of ranks.csv is about.

@@ -1,7 +1,7 @@
 #!/usr/bin/env python3
 """Converts a large association with the built program, $PROGRAM, and checks the files it writes.
 
-To try another size: large.py APPLICANTS BUILDINGS PERCENT_LATE [FRONT PROMISES]
+To try another size: large.py APPLICANTS BUILDINGS PERCENT_LATE [FRONT PROMISES [REPEATS]]
 """
 import bisect
 import collections
@@ -14,7 +14,8 @@ import sys
 import time
 
 applicants, buildings, percent_late = map(int, sys.argv[1:4] or (10_000, 100, 5))
-front, promise_count = map(int, sys.argv[4:] or (0, 0))
+front, promise_count = map(int, sys.argv[4:6] or (0, 0))
+repeat_count = int(sys.argv[6]) if sys.argv[6:] else 0
 rng = random.Random(1)
 changeover = datetime.date(2027, 2, 1)
 
@@ -80,9 +81,23 @@ if front:
                 protect(building, member, "promise")
                 print(member, building, sep=",", file=promises)
 
+# A second export repeats some rows, at the same position or further back, so all of it is dropped.
+warnings = []
+if repeat_count:
+    arguments += "more.csv --drop-repeats".split()
+    with open("more.csv", "w") as more:
+        print("building,position,member,name,joined", file=more)
+        for line, (building, member) in enumerate(rng.choices(sorted(old), k=repeat_count), 2):
+            position = old[building, member] + rng.randrange(3)
+            print(building, position, member, f"Name {member}", changeover, sep=",", file=more)
+            warnings.append(f"onelist: warning: more.csv:{line}: dropped a repeated row of member {member} for {building}")
+
 started = time.monotonic()
-subprocess.run([os.environ["PROGRAM"], *arguments], check=True)
-print(f"It took {time.monotonic() - started:.1f} s.", flush=True)
+run = subprocess.run([os.environ["PROGRAM"], *arguments], capture_output=True, text=True)
+print(f"{run.stdout}It took {time.monotonic() - started:.1f} s.", flush=True)
+assert run.returncode == 0, run.stderr[-2000:]
+assert run.stderr.splitlines() == warnings
+assert run.stdout.endswith(f"\nRepeated rows dropped: {repeat_count:,}.\n") == (repeat_count > 0)
 
 ranked = list(rows("ranks.csv"))
 assert [int(row["rank"]) for row in ranked] == list(range(1, applicants + 1))

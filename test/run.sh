@@ -72,6 +72,12 @@ expect_exit 1 "$PROGRAM" lists.csv --promises promises.csv --date 2027-02-01 --o
 expect_text err 'promises.csv:3: member 2 must stay ahead of member 1 in Havnen'
 test ! -e clash
 
+# A file that's given twice repeats every row, and dropping those leaves the same result.
+expect_exit 0 "$PROGRAM" --drop-repeats lists.csv lists.csv --date 2027-02-01 --out twice
+expect_text out 'Repeated rows dropped: 4.'
+expect_text err 'lists.csv:5: dropped a repeated row of member 1 for Havnen'
+diff -r result twice
+
 expect_exit 2 "$PROGRAM" missing --date 2027-02-01 --out other
 expect_text err 'no such file or folder'
 
