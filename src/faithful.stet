@@ -12,9 +12,8 @@ pub spec fn can_be_queued(
   changeover: Date,
   drop_repeats: Bool,
 ) -> Bool {
-  if not drop_repeats { return are_consistent(entries, pauses, changeover) }
-  are_consistent(kept_rows(entries), pauses, changeover)
-    and have_one_name_per_list(entries)
+  are_consistent(queued_rows(entries, drop_repeats), pauses, changeover)
+    and (not drop_repeats or have_one_name_per_list(entries))
     and every entry in entries { entry.joined <= changeover }
 }
 
@@ -47,11 +46,18 @@ pub spec fn is_foremost(entries: [Entry], at: Int) -> Bool {
   }
 }
 
+// The rows that have a place in a queue.
+pub spec fn queued_rows(entries: [Entry], drop_repeats: Bool) -> [Entry] {
+  if drop_repeats { kept_rows(entries) } else { entries }
+}
+
 pub spec fn kept_rows(entries: [Entry]) -> [Entry] {
+  opaque
   range_list(0, entries.size).filter(at => is_foremost(entries, at)).map(at => entries[at])
 }
 
 pub spec fn dropped_rows(entries: [Entry]) -> [Entry] {
+  opaque
   range_list(0, entries.size).filter(at => not is_foremost(entries, at)).map(at => entries[at])
 }
 
@@ -107,7 +113,7 @@ pub spec fn is_the_register(
   drop_repeats: Bool,
 ) -> Bool {
   (people, buildings, lists) = (register.people, register.buildings, register.queues.lists)
-  queued = if drop_repeats { kept_rows(entries) } else { entries }
+  queued = queued_rows(entries, drop_repeats)
   register.changeover == changeover
     and (if drop_repeats {
       register.dropped == dropped_rows(entries)
@@ -210,6 +216,40 @@ pub spec fn is_the_queue(
                 and is_entry_of(back, people[list[j]], building) {
               front.position < back.position
             }
+          }
+        }
+      }
+    }
+}
+
+// This looks at all the rows, and doesn't ask which were dropped.
+pub spec fn has_one_place_each(register: Register, entries: [Entry]) -> Bool {
+  register.queues.lists.size == register.buildings.size
+    and every building, list in register.queues.lists {
+      goes_by_foremost_rows(list, register.buildings[building], register.people, entries)
+    }
+}
+
+// The queue has the members that the building's entries name, once each, and each has a row that's
+// ahead of all the rows of those behind them.
+pub spec fn goes_by_foremost_rows(
+  list: [Applicant],
+  building: Str,
+  people: [Person],
+  entries: [Entry],
+) -> Bool {
+  (every one in list { one < people.size })
+    and list.all_distinct(one => one)
+    and (every entry in entries {
+      if is_for(entry, building) {
+        any one in list { people[one].member == entry.member }
+      }
+    })
+    and every i in 0..list.size {
+      any front in entries {
+        is_entry_of(front, people[list[i]], building) and every j in i + 1..list.size {
+          every back in entries {
+            if is_entry_of(back, people[list[j]], building) { front.position < back.position }
           }
         }
       }

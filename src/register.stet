@@ -58,6 +58,13 @@ pub fn read(
       and faithful.has_the_promises(result, given.promises)
   }
 
+  // However many rows somebody had for a building, they have one place there, by their foremost
+  // row.
+  claim if succeeds
+      and records.read_all(lists, pause_files, building_files, promise_files) returns given {
+    faithful.has_one_place_each(result, given.entries)
+  }
+
   // Whatever the files hold, nobody is credited with more than a lifetime.
   claim if succeeds {
     every one in result.people { one.credited_days <= 101 * 366 }
@@ -100,11 +107,19 @@ fn join(
   claim if succeeds {
     faithful.is_the_register(result, entries, pauses, changeover, drop_repeats)
       and faithful.has_the_promises(result, promises)
+      and faithful.has_one_place_each(result, entries)
   }
 
   // A dropped row only loses its place. It's still a sign-up, so all but the queues use `entries`.
   repeated = if drop_repeats { repeats.find(entries) } else { repeats.Repeats {} }
   queued: [Entry] = if drop_repeats { repeated.kept } else { entries }
+  prove identical(queued, faithful.queued_rows(entries, drop_repeats))
+  prove every entry in queued { entries.has(entry) }
+  prove every entry in entries {
+    any own in queued {
+      faithful.is_same_choice(own, entry) and own.position <= entry.position
+    }
+  }
 
   var problems = List<Text>()
   old_lists = lists_of(queued)
@@ -115,9 +130,11 @@ fn join(
   }
 
   proof sound_lists_are_consistent(old_lists, queued, changeover)
-  problems += repeated.problems
-  problems += repeated.dropped.filter_map(entry => late_problem(entry, changeover))
+  prove problems.is_empty() == faithful.are_consistent(queued, [], changeover)
+  problems += repeat_problems(repeated, changeover)
+  prove problems.is_empty() == faithful.can_be_queued(entries, [], changeover, drop_repeats)
   problems += pause_problems(pauses, entries)
+  prove problems.is_empty() == faithful.can_be_queued(entries, pauses, changeover, drop_repeats)
   problems += year_problems(entries, pauses, changeover)
   if listed is some(names) { problems += building_problems(entries, names) }
   problems += promise_problems(promises, entries)
@@ -125,11 +142,19 @@ fn join(
 
   people = people_of(entries, pauses, changeover)
   buildings = old_lists.map(list => list[0].building)
+  prove faithful.are_the_buildings(buildings, queued)
+  prove faithful.are_the_buildings(buildings, entries)
   numbered = queues_of(old_lists, people)
   prove every building, list in numbered.lists {
     faithful.is_the_queue(list, buildings[building], people, queued)
   } by {
     numbering_keeps_queue(list, old_lists[building], people, queued, changeover)
+  }
+
+  prove every building, list in numbered.lists {
+    faithful.goes_by_foremost_rows(list, buildings[building], people, entries)
+  } by {
+    dropping_keeps_queue(list, buildings[building], people, queued, entries)
   }
 
   Register {
@@ -222,6 +247,14 @@ fn list_problems(list: [Entry], changeover: Date) -> List<Text> {
 fn late_problem(entry: Entry, changeover: Date) -> Text? {
   if entry.joined <= changeover { return none }
   "{entry.origin}: joined is after the changeover on {changeover}"
+}
+
+fn repeat_problems(repeated: repeats.Repeats, changeover: Date) -> List<Text> {
+  claim result.is_empty()
+    == (repeated.problems.is_empty()
+      and every entry in repeated.dropped { entry.joined <= changeover })
+
+  repeated.problems + repeated.dropped.filter_map(entry => late_problem(entry, changeover))
 }
 
 fn pause_problems(pauses: [PauseEntry], entries: [Entry]) -> List<Text> {

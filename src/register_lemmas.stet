@@ -39,6 +39,24 @@ proof fn numbering_keeps_queue(
   claim faithful.is_the_queue(list, own[0].building, people, entries)
 }
 
+proof fn dropping_keeps_queue(
+  list: [Applicant],
+  building: Str,
+  people: [Person],
+  queued: [Entry],
+  entries: [Entry],
+) {
+  require faithful.is_the_queue(list, building, people, queued)
+  require every entry in queued { entries.has(entry) }
+  require every entry in entries {
+    any own in queued {
+      faithful.is_same_choice(own, entry) and own.position <= entry.position
+    }
+  }
+
+  claim faithful.goes_by_foremost_rows(list, building, people, entries)
+}
+
 // Other members' rows have no say in a person's credit.
 proof fn own_rows_suffice(one: Person, entries: [Entry], pauses: [PauseEntry], changeover: Date) {
   spec own_entries = entries.filter(entry => entry.member == one.member)
