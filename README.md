@@ -49,6 +49,33 @@ result appears there whole or not at all.
 It exits with 1 for mistakes in the rows, which it lists by file and line, with 2 for a wrong option
 or a file that can't be read, and with 3 if the result can't be written.
 
+## Dropping repeated rows
+A member who is on one building's list twice gets the run refused, unless you give `--drop-repeats`.
+Here a second export overlaps the first:
+
+    tmp/main example/lists.csv example/overlap.csv --pauses example/pauses.csv --drop-repeats \
+      --date 2027-02-01 --out tmp/dropped
+
+prints
+
+    onelist: warning: example/overlap.csv:2: dropped a repeated row of member 1003 for Havnen
+    onelist: warning: example/overlap.csv:3: dropped a repeated row of member 1002 for Havnen
+    Ranked 5 applicants for 3 buildings.
+    Settled 1 contradiction among 3 applicants.
+    1 applicant is overtaken, in 1 reversal. See reversals.csv.
+    Repeated rows dropped: 2.
+
+Of a member's rows for one building, in one file or several, the one with the lowest position stays.
+Of rows with the same position, the first one read stays. Each of the others is dropped, with a warning
+on standard error, and the summary's last line counts them, even if there are none.
+
+- Those behind a dropped row move up. Old places, queue sizes and `--front` count only the rows that stay.
+- A dropped row's position may also be another member's, but two rows that stay may not share one.
+- If a member's rows for one building have different names, they may be two people, so the run is
+  refused. Names that differ only in case count as the same.
+- **A dropped row loses its place, but still counts as a sign-up.** If its `joined` is the member's
+  earliest, their credited time starts there, and an impossible date in it is refused as in any row.
+
 ## Protecting places
 Two options protect places, alone or together:
 
@@ -104,6 +131,8 @@ One of 20,000 and 60 took 6 seconds, with or without `--front 20`. With its list
 and 10 million reversals, it took about 50 either way. With `--front 100`, the one of 100,000 took 90
 seconds and 810 MB.
 
+Dropping 400,000 repeated rows from the one of 100,000 made it no slower to speak of, but it took 570 MB.
+
 ## How sure it is
 The proofs begin at the rows as they were parsed, and end at the values that the files are written
 from. They cover runs that finish, and don't show that the program never stops with a panic.
@@ -111,14 +140,19 @@ from. They cover runs that finish, and don't show that the program never stops w
 **Proved,** from the rows to the people and queues:
 - Each member number in those rows is exactly one applicant, and there are no others.
 - Each building has one queue, with just the members that its rows name, once each, in the order of
-  their positions.
+  their positions. Someone with several rows there is placed by the lowest of their positions.
+- With `--drop-repeats`, a row is dropped just when its member has another for that building with a
+  lower position, or with the same position and read earlier. Without it, none is.
 - An applicant is credited with exactly the days, from their earliest sign-up to the changeover, that
-  none of their own pauses covers. They're marked as paused just when one covers the changeover.
+  none of their own pauses covers. A dropped row counts as a sign-up. They're marked as paused just
+  when a pause covers the changeover.
 - Seniority goes by credited days, and then by the lower member number.
 - Rows that could be parsed are refused just when a list has a member or a position twice, a sign-up
   is after the changeover, a sign-up or a pause begins before the earliest year allowed, a pause is
   for someone who is on no list, `--buildings` is given and a row's building isn't among them, or a
   promise's member isn't on that building's list. Circles of promises are looked for after that.
+  With `--drop-repeats`, only the rows that stay can have a member or a position twice, and a member
+  with different names on one list is refused too.
 - Each promise is for the place that its member has in its building.
 - Promises that are refused as a circle really form one.
 - With `--buildings`, there's no queue for a building that isn't among them.
@@ -149,10 +183,11 @@ only tested.
   rank before its holder.
 
 **Only tested:**
-- Parsing the files into rows without losing any, which spellings are one building, and which name a
-  member gets.
+- Parsing the files into rows without losing any, which spellings are one building or one name, and
+  which name a member gets.
 - That a refusal lists every too-early date, unknown building and promise that isn't on its list, and
   that `--buildings` changes nothing in a result.
+- That each dropped row gets one warning, and that the summary counts just those rows.
 - That promises which can't all be kept are always refused, that the circle has no promise to spare,
   and that the message has the right files and lines.
 - The order inside a contradiction: how few the reversals are, that no single move would remove one,
