@@ -134,8 +134,9 @@ seconds and 810 MB.
 Dropping 400,000 repeated rows from the one of 100,000 made it no slower to speak of, but it took 570 MB.
 
 ## How sure it is
-The proofs begin at the rows as they were parsed, and end at the values that the files are written
-from. They cover runs that finish, and don't show that the program never stops with a panic.
+The proofs cover what happens between reading the rows and writing the result. Reading the files and
+the options, and writing the result's text, are only tested. So is deciding which spellings are one
+building or one name. The proofs cover runs that finish, and don't show that the program never crashes.
 
 **Proved,** from the rows to the people and queues:
 - Each member number in those rows is exactly one applicant, and there are no others.
@@ -147,16 +148,19 @@ from. They cover runs that finish, and don't show that the program never stops w
   none of their own pauses covers. A dropped row counts as a sign-up. They're marked as paused just
   when a pause covers the changeover.
 - Seniority goes by credited days, and then by the lower member number.
-- Rows that could be parsed are refused just when a list has a member or a position twice, a sign-up
-  is after the changeover, a sign-up or a pause begins before the earliest year allowed, a pause is
-  for someone who is on no list, `--buildings` is given and a row's building isn't among them, or a
-  promise's member isn't on that building's list. Circles of promises are looked for after that.
-  With `--drop-repeats`, only the rows that stay can have a member or a position twice, and a member
-  with different names on one list is refused too.
+- Once all rows can be read, each of these gets the run refused, and nothing else in the rows does,
+  apart from a circle of promises:
+  - A list has a member or a position twice. Rows that `--drop-repeats` drops don't count.
+  - With `--drop-repeats`, a member has different names on one list.
+  - A sign-up is after the changeover.
+  - A sign-up or a pause begins before the earliest year allowed.
+  - A pause is for someone who is on no list.
+  - With `--buildings`, a row's building isn't among them.
+  - A promise's member isn't on that building's list.
 - Each promise is for the place that its member has in its building.
 - Promises that are refused as a circle really form one.
 - With `--buildings`, there's no queue for a building that isn't among them.
-- Nobody is credited with more than 101 years of 366 days.
+- Nobody is credited with more than about 101 years (36,966 days).
 
 **Checked on every run, before anything is written.** It's proved that a ranking which passes the
 checks keeps these rules. One that failed would stop the program. That the search always passes is
@@ -164,12 +168,12 @@ only tested.
 - Each applicant has exactly one rank, and no two share one.
 - If the old lists allow a common order, nobody is overtaken.
 - Anyone who is overtaken is caught in the same contradiction as the person who overtakes them.
-- A junior only gets a rank before a senior while somebody who stood ahead of that senior has none.
+- Once everyone who stood ahead of an applicant has a rank, no junior gets one before that applicant.
 - The contradictions that are found are all the real ones, each with just its own members. None is
   found just when nobody is overtaken.
 - A protected place is overtaken by nobody but those to whom it gives way.
 
-**Proved,** of what follows from such a ranking:
+**Proved,** from the ranks to what's reported:
 - Each applicant has one place in each queue that they stood in, and none in any other. The new place
   is the one that the ranks give.
 - The overtakers found for each place are all the real ones, once each, and no others.
@@ -183,8 +187,8 @@ only tested.
   rank before its holder.
 
 **Only tested:**
-- Parsing the files into rows without losing any, which spellings are one building or one name, and
-  which name a member gets.
+- That no row is lost when the files are read, and which name a member gets. There's one known
+  exception: two stray quotes can swallow a row whose date is blank or mistyped, without a message.
 - That a refusal lists every too-early date, unknown building and promise that isn't on its list, and
   that `--buildings` changes nothing in a result.
 - That each dropped row gets one warning, and that the summary counts just those rows.
@@ -195,4 +199,6 @@ only tested.
 - That the next rank goes to the most senior who is free on the settled lists.
 - The text of the CSV files, the statements and the summary, and the summary's other counts. All of
   it is compared with a plain model, on generated associations.
-- That a crash or a second run leaves no partial result, and that only its owner can read the result.
+- That a crash or a second run leaves no partial result in `--out`, and that only its owner can read
+  the result. An interrupted run can leave personal data in a hidden folder beside it,
+  `.partial-tree-of-NAME`, until the next run with the same `--out`.
