@@ -263,3 +263,85 @@ test "a promise may have a note of several lines" {
   expect promises_in("member,building,note\n1,Engen,\"Appeal,\n2026-05-04, item 7\"\n")
     == ([(2, 1, "Engen")], [])
 }
+
+type FileKind = list | pauses | buildings | promises
+
+// The columns that this kind of file needs, and then `count` rows of them.
+fn FileKind.sample(self, count: Int) -> List<List<Text>> {
+  List.filled_by(count + 1, at => match self {
+    :list => if at == 0 { list_columns } else { ["A", "{at}", "{at}", "Ann", "1.2.2020"] }
+    :pauses => if at == 0 { ["member", "from", "to"] } else { ["{at}", "2021-01-01", ""] }
+    :buildings => if at == 0 { ["building"] } else { ["B{at}"] }
+    :promises => if at == 0 { ["member", "building"] } else { ["{at}", "A"] }
+  })
+}
+
+// Joins the cells as they are, and returns how many rows are read from that, and the mistakes.
+fn FileKind.read(self, lines: [List<Text>], separator: Str) -> (Int, List<Text>) {
+  file = [Source { name: "in", text: lines.map(cells => cells.join(separator) + "\n").join("") }]
+  list = [Source { name: "list", text: header.replace(",", separator) }]
+  found = match self {
+    :list => read_all(file, [])
+    :pauses => read_all(list, file)
+    :buildings => read_all(list, [], file)
+    :promises => read_all(list, [], [], file)
+  }
+
+  (
+    found.entries.size + found.pauses.size + found.buildings.size + found.promises.size,
+    found.problems,
+  )
+}
+
+// Adds columns anywhere among the others, in which cells often have a stray quote.
+fn add_marks(edit lines: [List<Text>], edit rng: random.Rng) {
+  marks = ["\"", "\"", "\"", "\"Bo", "Bo\"", "x", "x", "x", ""]
+  for _ in 0..=rng.below(4) {
+    at = rng.below(lines[0].size + 1)
+    lines[0].insert(at, "note")
+    for edit cells in lines[1..] { cells.insert(at, marks[rng.below(marks.size)]) }
+  }
+}
+
+test "in every kind of file, wherever quotes stray, each row is read or the file is refused" (
+  seed: u64,
+) {
+  var rng = random.new(seed)
+  (kind, separator) = (each(FileKind.all), each(",", ";"))
+  for _ in 0..50 {
+    var lines = kind.sample(2 + rng.below(3))
+    if rng.below(2) == 0 { lines[2][rng.below(lines[2].size)] = "31/03/2020" }
+    add_marks(edit lines, edit rng)
+
+    (count, problems) = kind.read(lines, separator)
+    expect count == lines.size - 1 or not problems.is_empty()
+  }
+}
+
+test "a row or header of several lines may hold fewer separators than stand between the columns" (
+  seed: u64,
+) {
+  var rng = random.new(seed)
+  (kind, separator) = (each(FileKind.all), each(",", ";"))
+  var lines = kind.sample(2), notes = List<Text>.filled(1 + rng.below(3), "x")
+  between = lines[0].size + notes.size - 1
+
+  // The other separator doesn't count, and it doesn't matter which cells hold the rest.
+  (at, held) = (rng.below(lines.size), rng.below(between + 2))
+  line_break = ["", "\n", "\r\n", "\r"][rng.below(4)]
+  for _ in 0..held {
+    notes[rng.below(notes.size)] += separator + ["", "7", "1.2.2020"][rng.below(3)]
+  }
+
+  notes[rng.below(notes.size)] += line_break + (if separator == "," { ";" } else { "," }).repeat(9)
+  for line, edit cells in lines {
+    cells += notes.map(note => if line == at { "\"{note}\"" } else { "" })
+  }
+
+  (count, problems) = kind.read(lines, separator)
+  if line_break != "" and held >= between {
+    expect problems == ["in:{at + 1}: {stray_quote}"]
+  } else {
+    expect count == 2 and problems == []
+  }
+}
