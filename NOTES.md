@@ -24,6 +24,7 @@
 14. However many rows I had for a building, I have one place there, and my old place is that of my
     foremost row.
 15. No row is dropped without a warning, and the summary counts just those rows.
+16. Quotes never make a complete row disappear. It's read, or the run is refused.
 
 Each rule holds whichever options are given together.
 
@@ -59,9 +60,6 @@ Each rule holds whichever options are given together.
   them. Blank rows are skipped.
 - A building may be given twice in the buildings files, or have no applicants. A file with only a
   header allows no building.
-- A cell in another column may have several lines. But if it also has as many separators as a row, and
-  a date as one of its parts, it's refused, since a stray quote has probably swallowed other rows.
-  A promise has no date, so in a promises file it's a number as one of the parts that gets it refused.
 - One run lists every row that can't be read, but broken CSV, such as a misplaced quote, is the last
   mistake listed for its file. Once all rows can be read, one run lists every clash between rows,
   every date that's too early, every row with an unknown building and every promise whose member isn't

@@ -34,6 +34,12 @@ A `joined`, or a pause's `from`, is refused if its year is more than 100 below t
 for any changeover in 2027, the earliest date is 1927-01-01. A wrong date inside that limit, such as
 1970-01-01, can't be noticed. A pause may begin before the sign-up, and end as late as 9999-12-31.
 
+**Stray quotes,** such as ditto marks, can make one row of several. So in every kind of file, a row or
+header that runs over several lines is refused if its cells together hold at least as many separators
+as stand between the header's columns. With six columns, four commas pass and five don't. Look for a
+stray `"` from the line that the message gives. If it's an honest long note, put it on one line, where
+it may have any number of separators, or take some of them out, or delete its column.
+
 ## What it writes
 `--out` names a folder that is new or empty, inside one that exists. It can't be `.` or a link. The
 result appears there whole or not at all.
@@ -187,8 +193,7 @@ only tested.
   rank before its holder.
 
 **Only tested:**
-- That no row is lost when the files are read, and which name a member gets. There's one known
-  exception: two stray quotes can swallow a row whose date is blank or mistyped, without a message.
+- That no row is lost when the files are read, and which name a member gets.
 - That a refusal lists every too-early date, unknown building and promise that isn't on its list, and
   that `--buildings` changes nothing in a result.
 - That each dropped row gets one warning, and that the summary counts just those rows.

@@ -56,27 +56,20 @@ const list_columns: List<Text> = ["building", "position", "member", "name", "joi
 pub fn list_separator(list: Source) -> csv.Separator { find_separator(list.text, list_columns) }
 
 fn read_entries(source: Source, edit problems: List<Text>) -> List<Entry> {
-  read_rows(
-    source,
-    list_columns,
-    list_separator(source),
-    :date,
-    edit problems,
-    (origin, row) => Entry {
-      origin,
-      building: building_name(row),
-      position: number(row, "position"),
-      member: number(row, "member"),
-      name: label(row, "name"),
-      joined: date(row, "joined"),
-    },
-  )
+  read_rows(source, list_columns, list_separator(source), edit problems, (origin, row) => Entry {
+    origin,
+    building: building_name(row),
+    position: number(row, "position"),
+    member: number(row, "member"),
+    name: label(row, "name"),
+    joined: date(row, "joined"),
+  })
 }
 
 fn read_pauses(source: Source, edit problems: List<Text>) -> List<PauseEntry> {
   columns: List<Text> = ["member", "from", "to"]
   separator = find_separator(source.text, columns)
-  read_rows(source, columns, separator, :date, edit problems, (origin, row) => {
+  read_rows(source, columns, separator, edit problems, (origin, row) => {
     member = number(row, "member")
     first = date(row, "from")
     last: Date? = if cell(row, "to").is_empty() { none } else { date(row, "to") }
@@ -93,13 +86,13 @@ fn read_buildings(source: Source, first_list: Source, edit problems: List<Text>)
   columns: List<Text> = ["building"]
   own = find_separator(source.text, columns)
   separator = if header_with(own, source.text).size == 1 { list_separator(first_list) } else { own }
-  read_rows(source, columns, separator, :date, edit problems, (_, row) => building_name(row))
+  read_rows(source, columns, separator, edit problems, (_, row) => building_name(row))
 }
 
 fn read_promises(source: Source, edit problems: List<Text>) -> List<PromiseEntry> {
   columns: List<Text> = ["member", "building"]
   separator = find_separator(source.text, columns)
-  read_rows(source, columns, separator, :number, edit problems, (origin, row) => {
+  read_rows(source, columns, separator, edit problems, (origin, row) => {
     PromiseEntry { origin, member: number(row, "member"), building: building_name(row) }
   })
 }
@@ -108,63 +101,46 @@ type Mistake { message: Text }
 
 type Row { header: [Text], cells: [Text] } where cells.size == header.size
 
-fn Row.new(header: [Text], cells: [Text], separator: csv.Separator, telltale: Telltale) -> Row {
+fn Row.new(header: [Text], cells: [Text], separator: csv.Separator) -> Row {
+  if may_hold_rows(cells, header, separator) { fail Mistake { message: stray_quote } }
   if cells.size != header.size {
     fail Mistake { message: "a row has a different number of cells than the header" }
   }
 
-  if has_swallowed_rows(cells, separator, telltale) { fail Mistake { message: stray_quote } }
   Row { header, cells }
 }
 
 const stray_quote = `a quoted cell seems to hold other rows, so look for a stray "`
 
-// Two stray quotes in one column, such as ditto marks, are valid CSV that makes one cell of all
-// that's between them. Unlike an address or a note, it has a whole row's cells, with the telltale.
-fn has_swallowed_rows(cells: [Text], separator: csv.Separator, telltale: Telltale) -> Bool {
-  cells.any(text => {
-    text.has('\n')
-      and text.bytes.count(byte => byte == separator) >= cells.size - 1
-      and text.lines().any(line => line.split(separator).any(part => telltale.matches(part)))
-  })
-}
-
-// The kind of cell by which a file's rows can be told from a note.
-type Telltale = date | number
-
-fn Telltale.matches(self, text: Str) -> Bool {
-  match self {
-    :date => parse_date(unicode.trim(text)) is not none
-    :number => unicode.trim(text).parse_digits(10) is not none
-  }
+// Stray quotes, such as ditto marks, can be valid CSV that makes one row of several. If that has
+// the header's number of cells, the other rows' separators have all ended up inside them.
+fn may_hold_rows(cells: [Text], header: [Text], separator: csv.Separator) -> Bool {
+  cells.any(text => text.has('\n') or text.has('\r'))
+    and cells.sum(text => text.bytes.count(byte => byte == separator)) >= header.size - 1
 }
 
 fn read_rows<T: Owned>(
   source: Source,
   columns: [Text],
   separator: csv.Separator,
-  telltale: Telltale,
   edit problems: List<Text>,
   read_row: fn(Origin, Row) -> T fails Mistake,
 ) -> List<T> {
   var found = List<T>(), reader = csv.reader(source.text, separator)
   {
     header = read_header(edit reader)
+    if may_hold_rows(reader.row, header, separator) {
+      problems.push("{source.name}:{reader.line}: {stray_quote}")
+    }
+
     if header_problem(header, columns) is some(problem) {
       problems.push("{source.name}: {problem}")
       return found
     }
 
-    if has_swallowed_rows(reader.row, separator, telltale) {
-      problems.push("{source.name}: {stray_quote}")
-    }
-
     while next_filled(edit reader) {
       origin = Origin { file: source.name, line: reader.line }
-      record = read_row(
-        origin,
-        Row(header, reader.row, separator, telltale),
-      ) catch Mistake(mistake) {
+      record = read_row(origin, Row(header, reader.row, separator)) catch Mistake(mistake) {
         problems.push("{origin}: {mistake.message}")
         continue
       }

@@ -77,7 +77,13 @@ fn exported_with(separator: Str, cells: [List<Text>], edit rng: random.Rng) -> T
     }
 
     padding = ["", " ", "\u{a0}"][rng.below(3)]
-    line = columns.map(at => if at < row.size { row[at] + padding } else { copy fillers[at] })
+    var line = columns.map(at => if at < row.size { row[at] + padding } else { copy fillers[at] })
+
+    // A row that holds this many separators has to stay on one line.
+    if line.join("").count(separator) >= line.size - 1 {
+      line = line.map(one => one.replace("\n", " "))
+    }
+
     text.add(line.map(one => quoted(one, separator)).join(separator) + ending)
   }
 
@@ -160,7 +166,8 @@ fn with_notes(rows: [List<Text>], notes: [Text], at: Int, separator: Str) -> Sou
 test "a stray quote in the header can't swallow rows either" {
   text =
     "building,position,member,name,joined,\"note\nA,1,1,Ann,2020-01-01,\"\nA,2,2,Bo,2020-01-01,"
-  expect problems_in(text) == [`in: a quoted cell seems to hold other rows, so look for a stray "`]
+  expect problems_in(text)
+    == [`in:1: a quoted cell seems to hold other rows, so look for a stray "`]
 }
 
 test "whatever the notes hold, no row is lost without a message" (seed: u64) {
@@ -256,12 +263,14 @@ test "two ditto marks don't make a promise disappear, though it has no date" {
     "building,note,member\nEngen,\",1\nÅen,appeal,3\nHavnen,\",2\n",
   )
   expect promises_in(text).1 == ["in:2: {stray_quote}"]
-  expect promises_in("member,building,\"\n1,Engen,\"\n").1 == ["in: {stray_quote}"]
+  expect promises_in("member,building,\"\n1,Engen,\"\n").1 == ["in:1: {stray_quote}"]
 }
 
-test "a promise may have a note of several lines" {
-  expect promises_in("member,building,note\n1,Engen,\"Appeal,\n2026-05-04, item 7\"\n")
+test "a promise may have a note of several lines, within the limit" {
+  expect promises_in("member,building,note\n1,Engen,\"Appeal\n2026-05-04, item 7\"\n")
     == ([(2, 1, "Engen")], [])
+  expect promises_in("member,building,note\n1,Engen,\"Appeal,\n2026-05-04, item 7\"\n")
+    == ([], ["in:2: {stray_quote}"])
 }
 
 type FileKind = list | pauses | buildings | promises
