@@ -354,3 +354,13 @@ test "a row or header of several lines may hold fewer separators than stand betw
     expect count == 2 and problems == []
   }
 }
+
+test "a short row, or the header, can't swallow a complete row with fewer separators" {
+  expect problems_in("""
+    building,position,member,name,joined,street,town,phone
+    Engen,2,2,Bo,2020-01-01,Bygade 2,"
+    Engen,3,3,Cai,2021-01-01,Cvej 3,",33333333
+    """)
+    == ["in:2: {stray_quote}"]
+  expect promises_in("member,reason,building,\"\n1,\",Engen,x\n").1 == ["in:1: {stray_quote}"]
+}
