@@ -275,18 +275,19 @@ test "a promise may have a note of several lines, within the limit" {
 
 type FileKind = list | pauses | buildings | promises
 
-// The columns that this kind of file needs, and then `count` rows of them.
+// The columns that this kind of file needs, and then rows for members or buildings 1 to `count`.
 fn FileKind.sample(self, count: Int) -> List<List<Text>> {
   List.filled_by(count + 1, at => match self {
     :list => if at == 0 { list_columns } else { ["A", "{at}", "{at}", "Ann", "1.2.2020"] }
     :pauses => if at == 0 { ["member", "from", "to"] } else { ["{at}", "2021-01-01", ""] }
-    :buildings => if at == 0 { ["building"] } else { ["B{at}"] }
+    :buildings => if at == 0 { ["building"] } else { ["{at}"] }
     :promises => if at == 0 { ["member", "building"] } else { ["{at}", "A"] }
   })
 }
 
-// Joins the cells as they are, and returns how many rows are read from that, and the mistakes.
-fn FileKind.read(self, lines: [List<Text>], separator: Str) -> (Int, List<Text>) {
+// Joins the cells as they are, and returns the members or buildings that are read, and the
+// mistakes.
+fn FileKind.read(self, lines: [List<Text>], separator: Str) -> (List<Text>, List<Text>) {
   file = [Source { name: "in", text: lines.map(cells => cells.join(separator) + "\n").join("") }]
   list = [Source { name: "list", text: header.replace(",", separator) }]
   found = match self {
@@ -296,10 +297,10 @@ fn FileKind.read(self, lines: [List<Text>], separator: Str) -> (Int, List<Text>)
     :promises => read_all(list, [], [], file)
   }
 
-  (
-    found.entries.size + found.pauses.size + found.buildings.size + found.promises.size,
-    found.problems,
-  )
+  members = found.entries.map(one => one.member)
+    + found.pauses.map(one => one.member)
+    + found.promises.map(one => one.member)
+  (members.map(member => "{member}") + found.buildings, found.problems)
 }
 
 // Adds columns anywhere among the others, in which cells often have a stray quote.
@@ -322,8 +323,8 @@ test "in every kind of file, wherever quotes stray, each row is read or the file
     if rng.below(2) == 0 { lines[2][rng.below(lines[2].size)] = "31/03/2020" }
     add_marks(edit lines, edit rng)
 
-    (count, problems) = kind.read(lines, separator)
-    expect count == lines.size - 1 or not problems.is_empty()
+    (numbers, problems) = kind.read(lines, separator)
+    expect numbers.size == lines.size - 1 or not problems.is_empty()
   }
 }
 
@@ -347,11 +348,11 @@ test "a row or header of several lines may hold fewer separators than stand betw
     cells += notes.map(note => if line == at { "\"{note}\"" } else { "" })
   }
 
-  (count, problems) = kind.read(lines, separator)
+  (numbers, problems) = kind.read(lines, separator)
   if line_break != "" and held >= between {
     expect problems == ["in:{at + 1}: {stray_quote}"]
   } else {
-    expect count == 2 and problems == []
+    expect numbers == ["1", "2"] and problems == []
   }
 }
 
@@ -363,4 +364,26 @@ test "a short row, or the header, can't swallow a complete row with fewer separa
     """)
     == ["in:2: {stray_quote}"]
   expect promises_in("member,reason,building,\"\n1,\",Engen,x\n").1 == ["in:1: {stray_quote}"]
+}
+
+test "a complete row isn't lost to a quote in the header or in a short row either" (seed: u64) {
+  var rng = random.new(seed)
+  (kind, separator) = (each(FileKind.list, FileKind.pauses, FileKind.promises), each(",", ";"))
+  for _ in 0..200 {
+    var lines = kind.sample(1 + rng.below(3))
+    add_marks(edit lines, edit rng)
+    at = rng.below(lines.size - 1)
+    if at > 0 {
+      lines[at].truncate(1 + rng.below(lines[at].size - 1))
+    } else {
+      lines[0] =
+        lines[0].map(name => if name == "note" and rng.below(2) == 0 { "\"" } else { name })
+    }
+
+    // The short row isn't complete, so its number doesn't have to be read.
+    (numbers, problems) = kind.read(lines, separator)
+    for number in 1..lines.size {
+      expect number == at or numbers.has("{number}") or not problems.is_empty()
+    }
+  }
 }
