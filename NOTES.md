@@ -1,6 +1,11 @@
 # Notes
 
 ## Open questions about the spec
+- Should the limit on separators in a row of several lines be the only test for stray quotes? It keeps
+  rule 16 if every row has all its cells. But the header, or a row that leaves off its last cells, can
+  swallow a complete row with fewer. For now that's refused too, as README.md says. One case is left,
+  since it can't be told from an honest note within the limit: a line that lacks a column that's
+  needed, and has a stray quote, can be read as one row with the next.
 - Should a row that `--drop-repeats` drops still count as a sign-up? The ticket only takes away its
   place. For now it counts, because of rule 6: if it's the member's earliest, their wait starts there,
   and its date is refused if it's too early or after the changeover. Deleting the row by hand would

@@ -40,6 +40,10 @@ as stand between the header's columns. With six columns, four commas pass and fi
 stray `"` from the line that the message gives. If it's an honest long note, put it on one line, where
 it may have any number of separators, or take some of them out, or delete its column.
 
+A short row or the header can swallow a complete row with fewer separators than that. So a row is also
+refused if two of its lines would each be a valid row, and a header if one would, so long as one of
+those has all its cells. That isn't asked of a buildings file, where a lost row changes no result.
+
 ## What it writes
 `--out` names a folder that is new or empty, inside one that exists. It can't be `.` or a link. The
 result appears there whole or not at all.
@@ -193,7 +197,9 @@ only tested.
   rank before its holder.
 
 **Only tested:**
-- That no row is lost when the files are read, and which name a member gets.
+- That no row is lost when the files are read, and which name a member gets. There's one known
+  exception: a line that lacks a column that's needed, and has a stray quote, can be read as one row
+  with the next, since together they look just like a row with a note.
 - That a refusal lists every too-early date, unknown building and promise that isn't on its list, and
   that `--buildings` changes nothing in a result.
 - That each dropped row gets one warning, and that the summary counts just those rows.

@@ -127,10 +127,15 @@ fn read_rows<T: Owned>(
   read_row: fn(Origin, Row) -> T fails Mistake,
 ) -> List<T> {
   var found = List<T>(), reader = csv.reader(source.text, separator)
+  lines = source.text.lines()
   {
     header = read_header(edit reader)
-    if may_hold_rows(reader.row, header, separator) {
-      problems.push("{source.name}:{reader.line}: {stray_quote}")
+    top = Origin { file: source.name, line: reader.line }
+    plain = split_plainly(reader, lines, separator)
+    if may_hold_rows(reader.row, header, separator)
+        or (plain is [first, ..]
+          and hides_rows(plain, 1, first.map(column_name), columns, row => read_row(top, row))) {
+      problems.push("{top}: {stray_quote}")
     }
 
     if header_problem(header, columns) is some(problem) {
@@ -145,6 +150,12 @@ fn read_rows<T: Owned>(
         continue
       }
 
+      own = split_plainly(reader, lines, separator)
+      if hides_rows(own, 2, header, columns, row => read_row(origin, row)) {
+        problems.push("{origin}: {stray_quote}")
+        continue
+      }
+
       found.push(record)
     }
   } catch csv.ParseError(e) {
@@ -152,6 +163,37 @@ fn read_rows<T: Owned>(
   }
 
   found
+}
+
+// If the reader's row runs over several lines, the cells of each, with quotes taken as plain text.
+fn split_plainly(reader: csv.Reader, lines: [Str], separator: csv.Separator) -> List<List<Text>> {
+  line_breaks = reader.row.sum(text => text.count("\n"))
+  if line_breaks == 0 { return [] }
+  lines[reader.line - 1..reader.line + line_breaks].map(
+    line => line.split(separator).map(part => "{part}")
+  )
+}
+
+// Whether at least `count` of the lines can be read as rows, and one of those is complete. The
+// header, or a row that leaves off its last cells, can swallow one and still pass `may_hold_rows`.
+fn hides_rows<T: Owned>(
+  lines: [List<Text>],
+  count: Int,
+  header: [Text],
+  columns: [Text],
+  read_row: fn(Row) -> T fails Mistake,
+) -> Bool {
+  // Any note would pass for a building, and a building that's lost can only get the run refused.
+  if columns == ["building"] { return false }
+
+  rows = lines.filter(cells => {
+    own_header = header.first_items(cells.size)
+    if cells.size > header.size or header_problem(own_header, columns) is not none { return false }
+    _ = read_row(Row { header: own_header, cells }) catch _ { return false }
+    true
+  })
+
+  rows.size >= count and rows.any(cells => cells.size == header.size)
 }
 
 // The separator with which the header has the most of `columns`. The library's guess only counts
@@ -171,8 +213,10 @@ fn header_with(separator: csv.Separator, text: Str) -> List<Text> {
 }
 
 fn read_header(edit reader: csv.Reader) -> List<Text> {
-  if next_filled(edit reader) { reader.row.map(name => as_seen(name).lower_ascii()) } else { [] }
+  if next_filled(edit reader) { reader.row.map(column_name) } else { [] }
 }
+
+fn column_name(heading: Text) -> Text { as_seen(heading).lower_ascii() }
 
 // Moves to the next row that isn't blank, or returns false if there's none.
 fn next_filled(edit reader: csv.Reader) -> Bool {

@@ -374,16 +374,35 @@ test "a complete row isn't lost to a quote in the header or in a short row eithe
     add_marks(edit lines, edit rng)
     at = rng.below(lines.size - 1)
     if at > 0 {
-      lines[at].truncate(1 + rng.below(lines[at].size - 1))
+      needed = 1 + (lines[0].find_last_where(name => name != "note") else panic("no columns"))
+      lines[at].truncate(needed + rng.below(lines[at].size - needed + 1))
     } else {
       lines[0] =
         lines[0].map(name => if name == "note" and rng.below(2) == 0 { "\"" } else { name })
     }
 
-    // The short row isn't complete, so its number doesn't have to be read.
+    // The short row isn't complete, so it doesn't have to be read.
     (numbers, problems) = kind.read(lines, separator)
     for number in 1..lines.size {
       expect number == at or numbers.has("{number}") or not problems.is_empty()
     }
   }
+}
+
+test "a note of several lines isn't taken for a row, wherever its column is" {
+  text = each(
+    "note,member,building\n\"Appeal\nitem 7\",1,Engen\n",
+    "member,note,building\n1,\"Appeal, May\nitem 7\",Engen\n",
+    "building,note,member\nEngen,\"Appeal\nMay, item 7\",1\n",
+    "member,building,\"Board\nmeeting\",item,note\n1,Engen,,,\n",
+  )
+  (promises, problems) = promises_in(text)
+  expect promises.map(one => (one.1, one.2)) == [(1, "Engen")] and problems == []
+  expect with_buildings("building,address,flats\nEngen,\"Algade\nValby, DK\",4\n", ",").problems
+    == []
+}
+
+test "a file of blank lines lacks a header, even if they're in quotes" {
+  expect promises_in(each("\"\n\"", "\"\n\n\"\n\n\n")).1
+    == ["in:1: {stray_quote}", "in: the header lacks member, building"]
 }
