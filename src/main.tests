@@ -872,3 +872,37 @@ test "with six columns, a row of several lines may hold four commas, but not fiv
       == CommandResult { stdout: "Ranked 2 applicants for 1 building.\n{nobody_overtaken}" }
   })
 }
+
+// The cells of a CSV file of the result, as the new system reads them, without its header.
+fn cells_of(name: Str, separator: csv.Separator) -> List<List<Text>> {
+  csv.rows(read_file("out/{name}") else panic("no {name}"), separator)[1..]
+}
+
+test "a building that looks like a formula is written as it is, and a name isn't" with scenarios {
+  (senior, engen) = ("+55 Seniorboliger", "Engen,+55 boliger")
+  with_tool(() => {
+    write_file(
+      "lists.csv",
+      """
+        building;position;member;name;joined
+        {senior};1;2;=Bo;2020-01-01
+        {senior};2;1;Anne;2019-01-01
+        {engen};1;2;=Bo;2020-01-01
+        {engen};2;1;Anne;2019-01-01
+        Havnen;1;1;Anne;2019-01-01
+        Havnen;2;2;=Bo;2020-01-01
+        """,
+    )
+    expect run_command("{command} --front 1") == printed("""
+      Ranked 2 applicants for 3 buildings.
+      Settled 1 contradiction among 2 applicants.
+      1 applicant is overtaken, in 2 reversals. See reversals.csv.
+      Protected places: 1 kept, 2 gave way.
+      """)
+    expect cells_of("choices.csv", ';').map(row => row[1])
+      == [senior, engen, "Havnen", senior, engen, "Havnen"]
+    expect cells_of("protections.csv", ';').map(row => row[1]) == ["Havnen", senior, engen]
+    expect cells_of("reversals.csv", ';')
+      == [[senior, "2", "'=Bo", "1", "Anne", "1"], [engen, "2", "'=Bo", "1", "Anne", "1"]]
+  })
+}
