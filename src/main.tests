@@ -1,4 +1,5 @@
 // These tests run the real main on a simulated machine.
+import random
 import server/scenarios {
   CommandResult, check_all_or_nothing, check_concurrent, read_file, run_command, write_file,
 }
@@ -904,5 +905,44 @@ test "a building that looks like a formula is written as it is, and a name isn't
     expect cells_of("protections.csv", ';').map(row => row[1]) == ["Havnen", senior, engen]
     expect cells_of("reversals.csv", ';')
       == [[senior, "2", "'=Bo", "1", "Anne", "1"], [engen, "2", "'=Bo", "1", "Anne", "1"]]
+  })
+}
+
+// A label of signs that mean something to CSV or to a spreadsheet.
+fn odd_label(edit rng: random.Rng) -> Text {
+  parts = ["=", "+", "-", "@", "'", "\"", ",", ";", "|", "\\", "55", "Å", "a b", "TRUE", "1-2"]
+  List.filled_by(1 + rng.below(4), _ => parts[rng.below(parts.size)]).join("")
+}
+
+test "every building reads back as it was chosen, and every name with its guard" (seed: u64)
+    with scenarios {
+  var rng = random.new(seed)
+  (building, ann, bo) = (odd_label(edit rng), odd_label(edit rng), odd_label(edit rng))
+  separator = each<csv.Separator>(',', ';')
+
+  // Two other lists have Bo first, so Ann is overtaken in the odd building.
+  var list = csv.Writer.for_programs(separator)
+  list.write_row(["building", "position", "member", "name", "joined"])
+  for (name, first, second) in [(building[..], "1", "2"), ("X", "2", "1"), ("Y", "2", "1")] {
+    list.write_row([name, first, "1", ann, "2020-01-01"])
+    list.write_row([name, second, "2", bo, "2019-01-01"])
+  }
+
+  text = list.take_text()
+  var sheet = csv.Writer.for_people(separator)
+  sheet.write_row(["1", ann, "2", bo, "1"])
+  guarded = csv.rows(sheet.take_text(), separator)[0]
+
+  with_tool(() => {
+    write_file("lists.csv", text)
+    expect run_command("{command} --front 2").exit_code == 0
+    expect statement_of(1).contains("\n  {building}: place 1 before")
+    chosen: List<Text> = [building, building, "X", "X", "Y", "Y"]
+    for name in ["choices.csv", "protections.csv"] {
+      expect cells_of(name, separator).map(row => row[1]).sorted() == chosen.sorted()
+    }
+
+    expect cells_of("reversals.csv", separator) == [chosen[..1] + guarded]
+    expect cells_of("ranks.csv", separator).map(row => row[2]) == [guarded[3], guarded[1]]
   })
 }
