@@ -30,6 +30,7 @@
     foremost row.
 15. No row is dropped without a warning, and the summary counts just those rows.
 16. Quotes never make a complete row disappear. It's read, or the run is refused.
+17. Every building in the result reads back as the one that I chose.
 
 Each rule holds whichever options are given together.
 
@@ -77,8 +78,8 @@ Each rule holds whichever options are given together.
   in their contradiction holds one, in any building, even the applicant, and even if it gave way.
 - A statement gives every overtaker's member number, though a reader can sometimes work out from it
   that somebody holds a protected place. The owner has settled that this is acceptable.
-- The CSV files use the first list's separator and begin with a byte-order mark. A cell that a
-  spreadsheet would run as a formula gets a ' in front.
+- The CSV files use the first list's separator and begin with a byte-order mark. A person's name gets a
+  ' wherever a spreadsheet could start a formula in it. A building never does.
 - The CSV files are for the new system, so member numbers and buildings are written plainly, though a
   spreadsheet may change a building called 007 or 1-2, or a number of 12 digits or more.
 - The result holds personal data, so only the user who ran the command can read it. An empty folder

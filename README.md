@@ -56,6 +56,10 @@ result appears there whole or not at all.
 | `protections.csv` | With `--promises` or `--front`, each protected place, why it's protected, and whether it was kept |
 | `statements/MEMBER.txt` | The applicant's before-and-after statement, which gives other people only by member number |
 
+The CSV files give each building exactly as the statements do, with only ordinary CSV quoting. So a
+spreadsheet may take one such as `+55 Seniorboliger` for a formula. People's names are guarded against
+that, and `=Bo` is written as `'=Bo`.
+
 It exits with 1 for mistakes in the rows, which it lists by file and line, with 2 for a wrong option
 or a file that can't be read, and with 3 if the result can't be written.
 

@@ -17,8 +17,8 @@ pub fn write<E>(
   separator: csv.Separator,
   add: fn([u8]) fails E,
 ) fails E {
-  var out = csv.Writer.for_people(separator)
-  out.write_row(sheet.header.split(',').map(name => "{name}"))
+  var out = Out { separator }
+  out.write_exact(sheet.header.split(',').map(name => "{name}"))
   add("\u{feff}{out.take_text()}")  // Excel needs this mark to show æ, ø and å.
 
   for applicant in converted.ranking.order {
@@ -33,9 +33,30 @@ pub fn write<E>(
   }
 }
 
-fn write_rank(edit out: csv.Writer, converted: Conversion, applicant: Applicant) {
+// The new system has to get each building exactly, but a person's name mustn't run as a formula in
+// a spreadsheet. A csv.Writer guards all of a row's cells or none.
+type Out { separator: csv.Separator, text: Text = "" }
+
+fn Out.write_exact(edit self, cells: [Text]) { csv.add_exact_row(edit @text, cells, @separator) }
+
+// Adds an exact cell to a row that the next write ends.
+fn Out.begin_with(edit self, cell: Text) {
+  @write_exact([cell])
+  @text.truncate(@text.size - "\r\n".size)
+  @text.push(@separator)
+}
+
+fn Out.write_guarded(edit self, cells: [Text]) {
+  var writer = csv.Writer.for_people(@separator)
+  writer.write_row(cells)
+  @text.add(writer.take_text())
+}
+
+fn Out.take_text(edit self) -> Text { replace(edit @text, "") }
+
+fn write_rank(edit out: Out, converted: Conversion, applicant: Applicant) {
   person = converted.register.people[applicant]
-  out.write_row([
+  out.write_guarded([
     "{converted.ranking.ranks[applicant] + 1}",
     "{person.member}",
     person.name,
@@ -45,15 +66,17 @@ fn write_rank(edit out: csv.Writer, converted: Conversion, applicant: Applicant)
   ])
 }
 
-fn write_choices(edit out: csv.Writer, converted: Conversion, applicant: Applicant) {
-  for spot in converted.spots[applicant] { out.write_row(choice_cells(converted, applicant, spot)) }
+fn write_choices(edit out: Out, converted: Conversion, applicant: Applicant) {
+  for spot in converted.spots[applicant] {
+    out.write_exact(choice_cells(converted, applicant, spot))
+  }
 }
 
-fn write_protections(edit out: csv.Writer, converted: Conversion, applicant: Applicant) {
+fn write_protections(edit out: Out, converted: Conversion, applicant: Applicant) {
   for spot in converted.spots[applicant] {
     place = converted.protected.get(spot) else continue
     cells: List<Text> = [place.reason.name, if place.is_kept() { "yes" } else { "no" }]
-    out.write_row(choice_cells(converted, applicant, spot) + cells)
+    out.write_exact(choice_cells(converted, applicant, spot) + cells)
   }
 }
 
@@ -66,13 +89,13 @@ fn choice_cells(converted: Conversion, applicant: Applicant, spot: Spot) -> List
   ]
 }
 
-fn write_reversals(edit out: csv.Writer, converted: Conversion, applicant: Applicant) {
+fn write_reversals(edit out: Out, converted: Conversion, applicant: Applicant) {
   overtaken = converted.register.people[applicant]
   for spot in converted.spots[applicant] {
     for other in reverse converted.overtakers_at(spot) {
       overtaker = converted.register.people[other]
-      out.write_row([
-        converted.register.buildings[spot.building],
+      out.begin_with(converted.register.buildings[spot.building])
+      out.write_guarded([
         "{overtaken.member}",
         overtaken.name,
         "{overtaker.member}",
