@@ -83,3 +83,17 @@ expect_text err 'no such file or folder'
 
 expect_exit 0 "$PROGRAM" --help
 expect_text out usage
+
+# Warnings that can't be written stop the run, but one that has none to give isn't affected.
+without_stderr() { "$@" 2> /dev/full; }
+expect_exit 3 without_stderr "$PROGRAM" --drop-repeats lists.csv lists.csv --date 2027-02-01 --out lost
+printf 'building,position,member,name,joined\nÅen,1,1,Anne,2020-01-01\n' > renamed.csv
+expect_exit 3 without_stderr "$PROGRAM" lists.csv renamed.csv --date 2027-02-01 --out lost
+test ! -e lost && test ! -e .partial-tree-of-lost && test ! -s out || exit 1
+expect_exit 0 without_stderr "$PROGRAM" --drop-repeats lists.csv --date 2027-02-01 --out quiet
+diff -r result quiet
+
+# If only the summary can't be printed, the result is whole.
+without_stdout() { "$@" > /dev/full; }
+expect_exit 101 without_stdout "$PROGRAM" lists.csv --date 2027-02-01 --out unsaid
+diff -r result unsaid
