@@ -74,6 +74,11 @@ fn refuse(problems: [Text]) -> u8 {
 }
 
 fn main() -> u8 {
+  // No result is written once anything that was meant for standard error has been lost.
+  claim before save(_, _, _, _) {
+    every Stderr.write(_) returned outcome { outcome is :done }
+  }
+
   options = cli.read<Options>("onelist") catch e { return cli.report(e) }
   (lists, pauses, buildings, promise_files) = (
     options.lists.map(read_source),
