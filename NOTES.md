@@ -31,6 +31,7 @@
 15. No row is dropped without a warning, and the summary counts just those rows.
 16. Quotes never make a complete row disappear. It's read, or the run is refused.
 17. Every building in the result reads back as the one that I chose.
+18. No result is written unless all its warnings were.
 
 Each rule holds whichever options are given together.
 

@@ -61,7 +61,9 @@ spreadsheet may take one such as `+55 Seniorboliger` for a formula. People's nam
 that, and `=Bo` is written as `'=Bo`.
 
 It exits with 1 for mistakes in the rows, which it lists by file and line, with 2 for a wrong option
-or a file that can't be read, and with 3 if the result can't be written.
+or a file that can't be read, and with 3 if the result can't be written. It also exits with 3, and
+writes no result, if any warning can't be written to standard error. If only the summary can't be
+printed, the result is whole, and it exits with 101. That is also the code for a crash.
 
 ## Dropping repeated rows
 A member who is on one building's list twice gets the run refused, unless you give `--drop-repeats`.
@@ -200,13 +202,16 @@ only tested.
 - A front place that gives way is overtaken only by those whom promises and earlier turns had bound to
   rank before its holder.
 
+**Proved,** of the command: no result is written once a write to standard error has failed.
+
 **Only tested:**
 - That no row is lost when the files are read, and which name a member gets. There's one known
   exception: a line that lacks a column that's needed, and has a stray quote, can be read as one row
   with the next, since together they look just like a row with a note.
 - That a refusal lists every too-early date, unknown building and promise that isn't on its list, and
   that `--buildings` changes nothing in a result.
-- That each dropped row gets one warning, and that the summary counts just those rows.
+- That each dropped row, and each member with several names, gets one warning, and that the summary
+  counts just the dropped rows.
 - That promises which can't all be kept are always refused, that the circle has no promise to spare,
   and that the message has the right files and lines.
 - The order inside a contradiction: how few the reversals are, that no single move would remove one,

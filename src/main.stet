@@ -68,6 +68,16 @@ fn save(converted: Conversion, sheets: [Sheet], separator: csv.Separator, folder
 
 fn complain(message: Str) { io.print_error("onelist: {message}") }
 
+// Returns whether the warnings were all written, which `complain` can't tell. They need no
+// escaping, since a cell with a control character is refused, and a cli.File escapes its own name.
+fn warn(warnings: [Text]) -> Bool {
+  for warning in warnings {
+    if Stderr.write("onelist: warning: {warning}\n") is not :done { return false }
+  }
+
+  true
+}
+
 fn refuse(problems: [Text]) -> u8 {
   for problem in problems { complain(problem) }
   1
@@ -99,8 +109,11 @@ fn main() -> u8 {
   clash = promises.problems(input)
   if not clash.is_empty() { return refuse(clash) }
 
-  for row in input.dropped { complain("warning: {summary.dropped_row(row)}") }
-  for warning in summary.warnings(input.people) { complain("warning: {warning}") }
+  if not warn(input.dropped.map(summary.dropped_row) + summary.warnings(input.people)) {
+    complain("can't write a warning, so no result is written")
+    return 3
+  }
+
   converted = conversion.convert(input, options.front else 0)
   sheets = Sheet.all.filter(sheet => sheet is not :protections or options.protects_places())
 

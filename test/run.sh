@@ -97,3 +97,9 @@ diff -r result quiet
 without_stdout() { "$@" > /dev/full; }
 expect_exit 101 without_stdout "$PROGRAM" lists.csv --date 2027-02-01 --out unsaid
 diff -r result unsaid
+
+# A file's name can't send the terminal a code through a warning.
+odd_name=$(printf 'a\033[8m')
+cp lists.csv "$odd_name"
+expect_exit 0 "$PROGRAM" --drop-repeats lists.csv "$odd_name" --date 2027-02-01 --out escaped
+expect_text err 'warning: a\x1b[8m:2: dropped'
