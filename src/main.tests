@@ -946,3 +946,25 @@ test "every building reads back as it was chosen, and every name with its guard"
     expect cells_of("ranks.csv", separator).map(row => row[2]) == [guarded[3], guarded[1]]
   })
 }
+
+test "names that only differ in spaces or invisible characters are one name" with scenarios {
+  rows = """
+    Engen,1,1,Åse Lund,2019-01-01
+    Engen,2,2,Bo,2020-01-01
+    Engen,3,1,Åse\u{a0}Lund,2019-01-01
+    Engen,4,1,ÅSE  LUND,2019-01-01
+    Engen,5,1,Åse Lu\u{200b}nd,2019-01-01
+    """
+  with_tool(() => {
+    expect run_dropping("{rows}\nEngen,6,1,ÅseLund,2019-01-01") == refusal([
+      "lists.csv:7: member 1, ÅseLund, is already on the list for Engen as Åse Lund, at lists.csv:2, so they may be two people",
+    ])
+    expect run_dropping(rows) == CommandResult {
+      stdout: "Ranked 2 applicants for 1 building.\n{nobody_overtaken}Repeated rows dropped: 3.\n",
+      stderr: [4, 5, 6].map(line => drop_warning("lists.csv:{line}", 1, "Engen")).join(""),
+    }
+
+    // Of the names from the latest sign-up, this one sorts last.
+    expect cells_of("ranks.csv", ',')[0][2] == "Åse\u{a0}Lund"
+  })
+}
