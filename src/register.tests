@@ -248,3 +248,27 @@ test "one run lists the clashes of rows that stay, and the names and dates of dr
     "lists:6: joined is 1899-12-30, but the earliest year allowed is 1927",
   ]
 }
+
+test "a member's names are the same just when they read the same, in any case" (seed: u64) {
+  // Each name has two spellings. No two names are the same.
+  names = [
+    ("Åse Lund", "ÅSE LUND"),
+    ("ÅseLund", "a\u{30a}selund"),
+    ("Ase Lund", "ase lund"),
+    ("Åse Lund Holm", "åse lund holm"),
+  ]
+  var rng = random.new(seed), drawn = List<Int>(), typed = List<Text>()
+  for _ in 0..3 {
+    at = rng.below(2) * rng.below(names.size)
+    drawn.push(at)
+    typed.push(pasted([names[at].0, names[at].1][rng.below(2)].words().list(), edit rng))
+  }
+
+  on_one_list = List.filled_by(3, at => "A,{at},1,{typed[at]},202{at}-01-01")
+  expect problems_in(on_one_list, drop_repeats: true).size == drawn.count(at => at != drawn[0])
+
+  on_three = List.filled_by(3, at => "B{at},1,1,{typed[at]},202{at}-01-01")
+  one = register_of(on_three).people[0]
+  expect one.other_names.size == Set.of(drawn).size - 1
+  expect one.name == unicode.trim(typed[2])
+}
