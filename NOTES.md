@@ -61,6 +61,7 @@ Each rule holds whichever options are given together.
 - A member number with several names only gets a warning, and the name from the latest sign-up, even if
   that row is dropped. Of two on that day, it gets the one that sorts last. But several names on one list
   are refused, even with `--drop-repeats`, at each row whose name isn't the foremost row's.
+  For the warning and the refusal, names match as buildings' do, but a name is written as it's spelled.
 - Pauses may overlap, and may reach outside the wait. The day of sign-up is credited, and the day of
   the changeover isn't.
 - A list, pauses, buildings or promises file may have its columns in any order, and others beside

@@ -88,7 +88,8 @@ on standard error, and the summary's last line counts them, even if there are no
 - Those behind a dropped row move up. Old places, queue sizes and `--front` count only the rows that stay.
 - A dropped row's position may also be another member's, but two rows that stay may not share one.
 - If a member's rows for one building have different names, they may be two people, so the run is
-  refused. Names that differ only in case count as the same.
+  refused. Names that differ only in case, in the kind or number of spaces between words, or in
+  invisible characters count as the same. `ÅseLund` is another name than `Åse Lund`.
 - **A dropped row loses its place, but still counts as a sign-up.** If its `joined` is the member's
   earliest, their credited time starts there, and an impossible date in it is refused as in any row.
 

@@ -2,7 +2,7 @@
 import time { Date }
 import unicode
 import ./queues { Applicant }
-import ./records { Entry, PauseEntry, PromiseEntry }
+import ./records { Entry, PauseEntry, PromiseEntry, person_key }
 import ./register { Person, Register }
 
 // Whether the rows can all be true, apart from the places of any that are dropped.
@@ -64,7 +64,7 @@ pub spec fn dropped_rows(entries: [Entry]) -> [Entry] {
 pub spec fn have_one_name_per_list(entries: [Entry]) -> Bool {
   every a in entries {
     every b in entries {
-      if is_same_choice(a, b) { unicode.name_key(a.name) == unicode.name_key(b.name) }
+      if is_same_choice(a, b) { person_key(a.name) == person_key(b.name) }
     }
   }
 }

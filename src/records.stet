@@ -254,10 +254,13 @@ fn label(row: Row, column: Str) -> Text {
 
 fn building_name(row: Row) -> Text { as_seen(label(row, "building")) }
 
+// Two people's names are the same if they would be as buildings' names.
+pub fn person_key(name: Str) -> Text { unicode.name_key(as_seen(name)) }
+
 fn is_blank(text: Text) -> Bool { as_seen(text).is_empty() }
 
 // The text without its invisible characters, and with one plain space between words. People's names
-// don't go through this, since some scripts need those characters.
+// are only compared in this form, and not written in it, since some scripts need those characters.
 fn as_seen(text: Str) -> Text {
   var visible = ""
   for char in text.chars {

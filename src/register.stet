@@ -5,7 +5,7 @@ import time { Date }
 import unicode
 import ./faithful
 import ./queues { Applicant, Queues, Spot }
-import ./records { Entry, Origin, PauseEntry, PromiseEntry, Source }
+import ./records { Entry, Origin, PauseEntry, PromiseEntry, Source, person_key }
 import ./repeats
 import ./waiting { Pause }
 
@@ -378,9 +378,9 @@ fn person(own: [Entry], own_pauses: [PauseEntry], changeover: Date) -> Person {
   by_date = own.sorted_by(entry => (entry.joined, entry.name))
   (earliest, latest) = (by_date[0], by_date[by_date.size - 1])
 
-  var spellings = Set.of([unicode.name_key(latest.name)]), other_names = List<Text>()
+  var spellings = Set.of([person_key(latest.name)]), other_names = List<Text>()
   for entry in by_date {
-    if spellings.add(unicode.name_key(entry.name)) { other_names.push(entry.name) }
+    if spellings.add(person_key(entry.name)) { other_names.push(entry.name) }
   }
 
   today = changeover.day_number()

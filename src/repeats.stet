@@ -1,7 +1,7 @@
 // Finds the rows that repeat a member on one building's list.
 import unicode
 import ./faithful
-import ./records { Entry }
+import ./records { Entry, person_key }
 
 // The rows are in the order in which they were read.
 pub data Repeats {
@@ -35,7 +35,7 @@ pub fn find(entries: [Entry]) -> Repeats {
     invariant dropped
       == range_list(0, at).filter(i => not faithful.is_foremost(entries, i)).map(i => entries[i])
     invariant problems.is_empty() == every i in 0..at {
-      unicode.name_key(entries[i].name) == unicode.name_key(entries[foremost[i]].name)
+      person_key(entries[i].name) == person_key(entries[foremost[i]].name)
     }
 
     invariant every i in 0..at {
@@ -50,7 +50,7 @@ pub fn find(entries: [Entry]) -> Repeats {
 
     dropped.push(entry)
     first = entries[foremost[at]]
-    if unicode.name_key(entry.name) != unicode.name_key(first.name) {
+    if person_key(entry.name) != person_key(first.name) {
       problems.push(
         "{entry.origin}: member {entry.member}, {entry.name}, is already on the list for {entry.building} as {first.name}, at {first.origin}, so they may be two people"
       )
