@@ -142,13 +142,16 @@ protected, and whether they gave way.
    opens up a move that helps, the moves go on from there, until the final ranks leave none.
 
 A generated association of 30,000 applicants and 200 buildings, nearly all in one contradiction,
-took 6 seconds. One of 100,000 and 400, with 4.6 million reversals, took 55 seconds and 260 MB.
+took 2 seconds. One of 100,000 and 400, with 4.6 million reversals, took 19 seconds and 265 MB. With
+`--front 100`, it took 80 seconds and 790 MB. One of 20,000 and 60 took 3 seconds, with or without
+`--front 20`.
 
-One of 20,000 and 60 took 6 seconds, with or without `--front 20`. With its lists in unrelated orders,
-and 10 million reversals, it took about 50 either way. With `--front 100`, the one of 100,000 took 90
-seconds and 810 MB.
+The search's time goes by the reversals that it has to weigh, and not by the length of the lists.
+100,000 applicants on ten lists took 4 to 5 seconds, whether or not 20 of them stood at the back of one.
+It's slow if the lists' order has little to do with credited time: 20,000 applicants on 60 lists in
+unrelated orders, with 16 million reversals, took 77 seconds.
 
-Dropping 400,000 repeated rows from the one of 100,000 made it no slower to speak of, but it took 570 MB.
+Dropping 400,000 repeated rows from 100,000 applicants made it no slower to speak of, but it took 570 MB.
 
 ## How sure it is
 The proofs cover what happens between reading the rows and writing the result. Reading the files and

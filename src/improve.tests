@@ -1,4 +1,5 @@
-import ./samples { everyone, random_queues, score }
+import random
+import ./samples { everyone, random_queues, reversals, score }
 
 test "the result is no worse than the start, and no single move betters it" (seed: u64) {
   circle = random_queues(seed, 14, 6, 9)
@@ -25,7 +26,54 @@ test "when reversals can't decide, seniority does" {
 test "no move is missed in a circle of several blocks" (seed: u64) {
   count = 3 * block_size + 5
   circle = random_queues(seed, count, each(60, 150), 8)
-  order = improve(circle, everyone(count).reversed())
+  expect_no_move_helps(circle, improve(circle, everyone(count).reversed()))
+}
+
+// Lists in order of seniority, but for a few who stand anywhere. Each has one in `sparseness`.
+fn nearly_ordered(seed: u64, count: Size, sparseness: Size) -> Queues {
+  var rng = random.new(seed), lists = List<List<Applicant>>()
+  for _ in 0..4 * sparseness {
+    var list = everyone(count).filter(_ => rng.below(sparseness) == 0)
+    for _ in 0..min(rng.below(4), list.size) {
+      misplaced = list.remove(rng.below(list.size))
+      list.insert(rng.below(list.size + 1), misplaced)
+    }
+
+    lists.push(list)
+  }
+
+  Queues(count, lists)
+}
+
+test "no move is missed where people have few reversals, and those are far away" (seed: u64) {
+  count = 3 * block_size + 5
+  circle = nearly_ordered(seed, count, each(2, 40))
+  expect_no_move_helps(circle, improve(circle, everyone(count)))
+}
+
+test "after any moves, a draft has the queues and the reversals that its order gives" (seed: u64) {
+  circle = random_queues(seed, 14, 6, 9)
+  var rng = random.new(seed), draft = Draft.new(circle, everyone(14).reversed())
+  for _ in 0..rng.below(10) {
+    applicant = rng.below(14)
+    draft.move(applicant, circle.spots()[applicant], rng.below(14))
+  }
+
+  for building, list in circle.lists {
+    line = draft.lines[building]
+    expect line.waiting.map(one => one.applicant) == draft.order.filter(one => list.has(one))
+    expect line.seats.map(seat => line.waiting[seat].applicant) == list
+  }
+
+  pairs = reversals(circle, draft.order)
+  for applicant, own in draft.reversals {
+    expect own.ahead == pairs.count(pair => pair.0 == applicant)
+    expect own.behind == pairs.count(pair => pair.1 == applicant)
+  }
+}
+
+fn expect_no_move_helps(circle: Queues, order: [Applicant]) {
+  count = circle.applicant_count
 
   // What ranking one before another costs. A reversal outweighs all juniors before seniors.
   var costs = List.filled(count, List.filled(count, 0))
