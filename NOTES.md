@@ -6,10 +6,6 @@
   swallow a complete row with fewer. For now that's refused too, as README.md says. One case is left,
   since it can't be told from an honest note within the limit: a line that lacks a column that's
   needed, and has a stray quote, can be read as one row with the next.
-- Should a row that `--drop-repeats` drops still count as a sign-up? The ticket only takes away its
-  place. For now it counts, because of rule 6: if it's the member's earliest, their wait starts there,
-  and its date is refused if it's too early or after the changeover. Deleting the row by hand would
-  lose those days.
 
 ## Rules that must always hold
 1. I get exactly one rank, and nobody else has it.
@@ -56,6 +52,8 @@ Each rule holds whichever options are given together.
   who is on no list, and a name or a building that's blank or has a control character.
 - With `--drop-repeats`, a member's foremost row for a building stays: the one with the lowest position,
   and of those the first one read. Old places, queue sizes and `--front` count only the rows that stay.
+- A dropped row still counts as a sign-up: if it's the member's earliest, their wait starts there, and
+  its date is refused if it's too early or after the changeover. The owner has settled this.
 - The warnings about dropped rows come in the order in which the rows were read, before the result is
   written, and spell the building as the dropped row does. A refused run gives none.
 - A member number with several names only gets a warning, and the name from the latest sign-up, even if
