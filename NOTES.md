@@ -4,8 +4,8 @@
 - Should the limit on separators in a row of several lines be the only test for stray quotes? It keeps
   rule 16 if every row has all its cells. But the header, or a row that leaves off its last cells, can
   swallow a complete row with fewer. For now that's refused too, as README.md says. One case is left,
-  since it can't be told from an honest note within the limit: a line that lacks a column that's
-  needed, and has a stray quote, can be read as one row with the next.
+  since it can't be told from an honest note within the limit: a short line with a stray quote can be
+  read as one row with the next, if one of the two also lacks a needed column or has a mistake in it.
 
 ## Rules that must always hold
 1. I get exactly one rank, and nobody else has it.

@@ -206,12 +206,12 @@ only tested.
 - A front place that gives way is overtaken only by those whom promises and earlier turns had bound to
   rank before its holder.
 
-**Proved,** of the command: no result is written once a write to standard error has failed.
+**Proved,** of the command: no result is written once the writing of a warning has failed.
 
 **Only tested:**
 - That no row is lost when the files are read, and which name a member gets. There's one known
-  exception: a line that lacks a column that's needed, and has a stray quote, can be read as one row
-  with the next, since together they look just like a row with a note.
+  exception: a short line with a stray quote can be read as one row with the next, if one of the two
+  also lacks a column that's needed or has a mistake in it. Together they look like a row with a note.
 - That a refusal lists every too-early date, unknown building and promise that isn't on its list, and
   that `--buildings` changes nothing in a result.
 - That each dropped row, and each member with several names, gets one warning, and that the summary
