@@ -1,12 +1,5 @@
 # Notes
 
-## Open questions about the spec
-- Should the limit on separators in a row of several lines be the only test for stray quotes? It keeps
-  rule 16 if every row has all its cells. But the header, or a row that leaves off its last cells, can
-  swallow a complete row with fewer. For now that's refused too, as README.md says. One case is left,
-  since it can't be told from an honest note within the limit: a short line with a stray quote can be
-  read as one row with the next, if one of the two also lacks a needed column or has a mistake in it.
-
 ## Rules that must always hold
 1. I get exactly one rank, and nobody else has it.
 2. I stay on the lists of exactly the buildings that I had chosen.
@@ -25,7 +18,8 @@
 14. However many rows I had for a building, I have one place there, and my old place is that of my
     foremost row.
 15. No row is dropped without a warning, and the summary counts just those rows.
-16. Quotes never make a complete row disappear. It's read, or the run is refused.
+16. Quotes never make a complete row disappear. It's read, or the run is refused. The owner has accepted
+    one exception, the short line with a stray quote that README.md describes.
 17. Every building in the result reads back as the one that I chose.
 18. No result is written unless all its warnings were.
 
