@@ -968,3 +968,105 @@ test "names that only differ in spaces or invisible characters are one name" wit
     expect cells_of("ranks.csv", ',')[0][2] == "Åse\u{a0}Lund"
   })
 }
+
+// Anne is first in Engen, and Bo in the other two.
+fn two_against_one(anne_joined: Str) -> Text {
+  """
+    Engen,1,1,Anne,{anne_joined}
+    Engen,2,2,Bo,2020-01-01
+    Havnen,1,2,Bo,2020-01-01
+    Havnen,2,1,Anne,{anne_joined}
+    Solgården,1,2,Bo,2020-01-01
+    Solgården,2,1,Anne,{anne_joined}
+
+    """
+}
+
+const anne_goes_first = """
+  Ranked 2 applicants for 3 buildings.
+  Settled 1 contradiction among 2 applicants.
+  1 applicant is overtaken, in 2 reversals. See reversals.csv.
+  Protected places: 1 kept, 2 gave way.
+  """
+
+test "one paused day can decide whose front place has the first turn" with scenarios {
+  paused = "lists.csv --date 2027-02-01 --pauses pauses.csv --front 1"
+  with_tool(() => {
+    write_file("lists.csv", header + two_against_one("2019-01-01"))
+
+    // These take just the year that Anne has over Bo. The last begins after the changeover.
+    write_file(
+      "pauses.csv",
+      "member,from,to\n1,2021-01-01,2021-08-31\n1,2021-06-01,2021-12-31\n1,2027-03-01,\n",
+    )
+    expect run_command("{paused} --out tied") == printed(anne_goes_first)
+
+    write_file("pauses.csv", "member,from,to\n1,2021-01-01,2022-01-01\n")
+    expect run_command("{paused} --out out") == printed("""
+      Ranked 2 applicants for 3 buildings.
+      Settled 1 contradiction among 2 applicants.
+      1 applicant is overtaken, in 1 reversal. See reversals.csv.
+      Protected places: 2 kept, 1 gave way.
+      """)
+  })
+}
+
+test "a dropped row's date can decide whose front place has the first turn" with scenarios {
+  with_tool(() => {
+    expect run_dropping(two_against_one("2021-01-01") + "Engen,3,1,Anne,2019-01-01\n", "--front 1")
+      == CommandResult {
+        stdout: "{anne_goes_first}\nRepeated rows dropped: 1.\n",
+        stderr: drop_warning("lists.csv:8", 1, "Engen"),
+      }
+  })
+}
+
+test "a run that gave a warning leaves a result that a second run doesn't touch" with scenarios {
+  once = "lists.csv --date 2027-02-01 --out out"
+  files = ["ranks.csv", "choices.csv", "reversals.csv", "statements/7.txt"]
+  with_tool(() => {
+    write_file(
+      "lists.csv",
+      "{header}Engen,1,7,Anne Holm,2019-01-01\nHavnen,1,007,Anne Lund,2021-01-01\n",
+    )
+    expect run_command(once) == CommandResult {
+      stdout: "Ranked 1 applicant for 2 buildings.\n{nobody_overtaken}",
+      stderr: "onelist: warning: member 7, Anne Lund, is also listed as Anne Holm\n",
+    }
+
+    before = files.map(name => read_file("out/{name}") else panic("no {name}"))
+    again = run_command(once)
+    expect again.exit_code == 3 and again.stdout == "" and again.stderr.contains("exists")
+    expect files.filter_map(name => read_file("out/{name}")) == before
+  })
+}
+
+test "a short row or a header that swallows a complete row is refused" with scenarios {
+  with_tool(() => {
+    write_file(
+      "lists.csv",
+      """
+        building,position,member,name,joined,street,town,phone
+        Engen,1,1,Anne,2019-01-01,Algade 1,Valby,11111111
+        Engen,2,2,Bo,2020-01-01,Bygade 2,"
+        Engen,3,3,Cai,2021-01-01,Cvej 3,",33333333
+
+        """,
+    )
+    expect run_command(command) == refusal(["lists.csv:3: {stray_quote}"])
+
+    write_file("lists.csv", "{header}Engen,1,1,Anne,2019-01-01\n")
+    write_file("promises.csv", "member,reason,building,\"\n1,\",Engen,x\n")
+    expect run_command("{command} --promises promises.csv")
+      == refusal(["promises.csv:1: {stray_quote}"])
+  })
+}
+
+test "in a buildings file, an address of two lines isn't taken for two rows" with scenarios {
+  with_tool(() => {
+    write_file("lists.csv", "{header}Engen,1,1,Anne,2019-01-01\n")
+    write_file("buildings.csv", "building,address,flats\nEngen,\"Algade\nValby, DK\",4\n")
+    expect run_command("{command} --buildings buildings.csv")
+      == CommandResult { stdout: "Ranked 1 applicant for 1 building.\n{nobody_overtaken}" }
+  })
+}

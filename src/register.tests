@@ -249,6 +249,37 @@ test "one run lists the clashes of rows that stay, and the names and dates of dr
   ]
 }
 
+test "late sign-ups are listed among the clashes, by building and then from the front" {
+  lines: List<Text> = [
+    "B,1,1,Ann,2028-01-01",
+    "B,2,1,Ann,2028-01-01",
+    "A,2,3,Cai,2028-01-01",
+    "A,3,2,Dea,2020-01-01",
+    "A,2,4,Eli,2028-01-01",
+    "A,1,2,Bo,2028-01-01",
+  ]
+  late = "joined is after the changeover on 2027-01-31"
+  in_front: List<Text> = [
+    "lists:7: {late}",
+    "lists:4: {late}",
+    "lists:6: position 2 in A is already taken, at lists:4",
+    "lists:6: {late}",
+  ]
+  expect problems_in(lines)
+    == in_front + [
+      "lists:5: member 2 is already on the list for A, at lists:7",
+      "lists:2: {late}",
+      "lists:3: member 1 is already on the list for B, at lists:2",
+      "lists:3: {late}",
+    ]
+  expect problems_in(lines, drop_repeats: true)
+    == in_front + [
+      "lists:2: {late}",
+      "lists:5: member 2, Dea, is already on the list for A as Bo, at lists:7, so they may be two people",
+      "lists:3: {late}",
+    ]
+}
+
 test "a member's names are the same just when they read the same, in any case" (seed: u64) {
   // Each name has two spellings. No two names are the same.
   names = [
