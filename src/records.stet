@@ -1,6 +1,8 @@
 // Reads the rows of the association's CSV files. A mistake adds a line to `problems` and reading
 // goes on, so that one run shows all the rows that need mending. Only broken CSV, such as a
 // misplaced quote, ends a file early.
+part stray_quotes
+
 import csv
 import time { Date }
 import unicode
@@ -51,12 +53,17 @@ pub fn read_all(
   Rows { entries, pauses, buildings, promises, problems }
 }
 
-const list_columns: List<Text> = ["building", "position", "member", "name", "joined"]
+table FileKind | columns: [Text] {
+  list         | ["building", "position", "member", "name", "joined"]
+  pauses       | ["member", "from", "to"]
+  buildings    | ["building"]
+  promises     | ["member", "building"]
+}
 
-pub fn list_separator(list: Source) -> csv.Separator { find_separator(list.text, list_columns) }
+pub fn list_separator(list: Source) -> csv.Separator { find_separator(list, :list) }
 
 fn read_entries(source: Source, edit problems: List<Text>) -> List<Entry> {
-  read_rows(source, list_columns, list_separator(source), edit problems, (origin, row) => Entry {
+  read_rows(source, :list, list_separator(source), edit problems, (origin, row) => Entry {
     origin,
     building: building_name(row),
     position: number(row, "position"),
@@ -67,9 +74,7 @@ fn read_entries(source: Source, edit problems: List<Text>) -> List<Entry> {
 }
 
 fn read_pauses(source: Source, edit problems: List<Text>) -> List<PauseEntry> {
-  columns: List<Text> = ["member", "from", "to"]
-  separator = find_separator(source.text, columns)
-  read_rows(source, columns, separator, edit problems, (origin, row) => {
+  read_rows(source, :pauses, find_separator(source, :pauses), edit problems, (origin, row) => {
     member = number(row, "member")
     first = date(row, "from")
     last: Date? = if cell(row, "to").is_empty() { none } else { date(row, "to") }
@@ -83,16 +88,13 @@ fn read_pauses(source: Source, edit problems: List<Text>) -> List<PauseEntry> {
 
 // A header of one column doesn't show the file's separator, so then it's the first list's.
 fn read_buildings(source: Source, first_list: Source, edit problems: List<Text>) -> List<Text> {
-  columns: List<Text> = ["building"]
-  own = find_separator(source.text, columns)
+  own = find_separator(source, :buildings)
   separator = if header_with(own, source.text).size == 1 { list_separator(first_list) } else { own }
-  read_rows(source, columns, separator, edit problems, (_, row) => building_name(row))
+  read_rows(source, :buildings, separator, edit problems, (_, row) => building_name(row))
 }
 
 fn read_promises(source: Source, edit problems: List<Text>) -> List<PromiseEntry> {
-  columns: List<Text> = ["member", "building"]
-  separator = find_separator(source.text, columns)
-  read_rows(source, columns, separator, edit problems, (origin, row) => {
+  read_rows(source, :promises, find_separator(source, :promises), edit problems, (origin, row) => {
     PromiseEntry { origin, member: number(row, "member"), building: building_name(row) }
   })
 }
@@ -101,8 +103,7 @@ type Mistake { message: Text }
 
 type Row { header: [Text], cells: [Text] } where cells.size == header.size
 
-fn Row.new(header: [Text], cells: [Text], separator: csv.Separator) -> Row {
-  if may_hold_rows(cells, header, separator) { fail Mistake { message: stray_quote } }
+fn Row.new(header: [Text], cells: [Text]) -> Row {
   if cells.size != header.size {
     fail Mistake { message: "a row has a different number of cells than the header" }
   }
@@ -110,18 +111,9 @@ fn Row.new(header: [Text], cells: [Text], separator: csv.Separator) -> Row {
   Row { header, cells }
 }
 
-const stray_quote = `a quoted cell seems to hold other rows, so look for a stray "`
-
-// Stray quotes, such as ditto marks, can be valid CSV that makes one row of several. If that has
-// the header's number of cells, the other rows' separators have all ended up inside them.
-fn may_hold_rows(cells: [Text], header: [Text], separator: csv.Separator) -> Bool {
-  cells.any(text => text.has('\n') or text.has('\r'))
-    and cells.sum(text => text.bytes.count(byte => byte == separator)) >= header.size - 1
-}
-
 fn read_rows<T: Owned>(
   source: Source,
-  columns: [Text],
+  kind: FileKind,
   separator: csv.Separator,
   edit problems: List<Text>,
   read_row: fn(Origin, Row) -> T fails Mistake,
@@ -130,33 +122,27 @@ fn read_rows<T: Owned>(
   lines = source.text.lines()
   {
     header = read_header(edit reader)
+    quotes = QuoteCheck { kind, separator, lines, header }
     top = Origin { file: source.name, line: reader.line }
-    plain = split_plainly(reader, lines, separator)
-    if may_hold_rows(reader.row, header, separator)
-        or (plain is [first, ..]
-          and hides_rows(plain, 1, first.map(column_name), columns, row => read_row(top, row))) {
+    if quotes.refuses_header(reader, row => can_read(top, row, read_row)) {
       problems.push("{top}: {stray_quote}")
     }
 
-    if header_problem(header, columns) is some(problem) {
+    if header_problem(header, kind.columns) is some(problem) {
       problems.push("{source.name}: {problem}")
       return found
     }
 
     while next_filled(edit reader) {
       origin = Origin { file: source.name, line: reader.line }
-      record = read_row(origin, Row(header, reader.row, separator)) catch Mistake(mistake) {
-        problems.push("{origin}: {mistake.message}")
-        continue
-      }
-
-      own = split_plainly(reader, lines, separator)
-      if hides_rows(own, 2, header, columns, row => read_row(origin, row)) {
+      if quotes.refuses_row(reader, row => can_read(origin, row, read_row)) {
         problems.push("{origin}: {stray_quote}")
         continue
       }
 
-      found.push(record)
+      found.push(read_row(origin, Row(header, reader.row))) catch Mistake(mistake) {
+        problems.push("{origin}: {mistake.message}")
+      }
     }
   } catch csv.ParseError(e) {
     problems.push("{source.name}:{e.line}: {e.kind.message()}")
@@ -165,44 +151,22 @@ fn read_rows<T: Owned>(
   found
 }
 
-// If the reader's row runs over several lines, the cells of each, with quotes taken as plain text.
-fn split_plainly(reader: csv.Reader, lines: [Str], separator: csv.Separator) -> List<List<Text>> {
-  line_breaks = reader.row.sum(text => text.count("\n"))
-  if line_breaks == 0 { return [] }
-  lines[reader.line - 1..reader.line + line_breaks].map(
-    line => line.split(separator).map(part => "{part}")
-  )
-}
-
-// Whether at least `count` of the lines can be read as rows, and one of those is complete. The
-// header, or a row that leaves off its last cells, can swallow one and still pass `may_hold_rows`.
-fn hides_rows<T: Owned>(
-  lines: [List<Text>],
-  count: Int,
-  header: [Text],
-  columns: [Text],
-  read_row: fn(Row) -> T fails Mistake,
+fn can_read<T: Owned>(
+  origin: Origin,
+  row: Row,
+  read_row: fn(Origin, Row) -> T fails Mistake,
 ) -> Bool {
-  // Any note would pass for a building, and a building that's lost can only get the run refused.
-  if columns == ["building"] { return false }
-
-  rows = lines.filter(cells => {
-    own_header = header.first_items(cells.size)
-    if cells.size > header.size or header_problem(own_header, columns) is not none { return false }
-    _ = read_row(Row { header: own_header, cells }) catch _ { return false }
-    true
-  })
-
-  rows.size >= count and rows.any(cells => cells.size == header.size)
+  _ = read_row(origin, row) catch _ { return false }
+  true
 }
 
-// The separator with which the header has the most of `columns`. The library's guess only counts
-// cells, so commas in another column can mislead it.
-fn find_separator(text: Str, columns: [Text]) -> csv.Separator {
-  candidates: List<csv.Separator> = [csv.guess_separator(text), ',', ';']
+// The separator with which the header has the most of the columns that it needs. The library's
+// guess only counts cells, so commas in another column can mislead it.
+fn find_separator(source: Source, kind: FileKind) -> csv.Separator {
+  candidates: List<csv.Separator> = [csv.guess_separator(source.text), ',', ';']
   candidates.max_by(separator => {
-    header = header_with(separator, text)
-    columns.count(column => header.has(column))
+    header = header_with(separator, source.text)
+    kind.columns.count(column => header.has(column))
   }) else panic("there are candidates")
 }
 

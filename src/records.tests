@@ -171,7 +171,8 @@ test "a stray quote in the header can't swallow rows either" {
 }
 
 test "whatever the notes hold, no row is lost without a message" (seed: u64) {
-  var rng = random.new(seed), list: List<List<Text>> = [list_columns]
+  var rng = random.new(seed)
+  var list: List<List<Text>> = [["building", "position", "member", "name", "joined"]]
   var paused: List<List<Text>> = [["member", "from", "to"]]
   for member in 1..=4 {
     list.push(["A", "{member}", "{member}", "Ann", "1.2.2020"])
@@ -273,12 +274,14 @@ test "a promise may have a note of several lines, within the limit" {
     == ([], ["in:2: {stray_quote}"])
 }
 
-type FileKind = list | pauses | buildings | promises
-
 // The columns that this kind of file needs, and then rows for members or buildings 1 to `count`.
 fn FileKind.sample(self, count: Int) -> List<List<Text>> {
   List.filled_by(count + 1, at => match self {
-    :list => if at == 0 { list_columns } else { ["A", "{at}", "{at}", "Ann", "1.2.2020"] }
+    :list => if at == 0 {
+      ["building", "position", "member", "name", "joined"]
+    } else {
+      ["A", "{at}", "{at}", "Ann", "1.2.2020"]
+    }
     :pauses => if at == 0 { ["member", "from", "to"] } else { ["{at}", "2021-01-01", ""] }
     :buildings => if at == 0 { ["building"] } else { ["{at}"] }
     :promises => if at == 0 { ["member", "building"] } else { ["{at}", "A"] }
