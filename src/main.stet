@@ -8,7 +8,7 @@ import system
 import time { Date }
 import ./conversion { Conversion }
 import ./promises
-import ./records { Source }
+import ./records { Files, Source }
 import ./register
 import ./statement { statement }
 import ./summary
@@ -44,6 +44,15 @@ fn Options.protects_places(self) -> Bool { not @promises.is_empty() or @front is
 
 fn read_source(file: cli.File) -> Source {
   Source { name: "{file}", text: io.read_text(file.path()) }
+}
+
+fn read_files(options: Options) -> Files {
+  Files {
+    lists: options.lists.map(read_source),
+    pauses: options.pauses.map(read_source),
+    buildings: options.buildings.map(read_source),
+    promises: options.promises.map(read_source),
+  }
 }
 
 // The folder appears whole or not at all, and never replaces one that has anything in it.
@@ -90,19 +99,12 @@ fn main() -> u8 {
   }
 
   options = cli.read<Options>("onelist") catch e { return cli.report(e) }
-  (lists, pauses, buildings, promise_files) = (
-    options.lists.map(read_source),
-    options.pauses.map(read_source),
-    options.buildings.map(read_source),
-    options.promises.map(read_source),
-  ) catch e {
+  files = read_files(options) catch e {
     complain(e.unquoted())
     return 2
   }
 
-  input = register.read(
-    lists, pauses, buildings, promise_files, options.date, options.drop_repeats,
-  ) catch e {
+  input = register.read(files, options.date, options.drop_repeats) catch e {
     return refuse(e.problems)
   }
 
@@ -118,7 +120,7 @@ fn main() -> u8 {
   sheets = Sheet.all.filter(sheet => sheet is not :protections or options.protects_places())
 
   // A spreadsheet that wrote semicolons won't split a file at its commas.
-  save(converted, sheets, records.list_separator(lists[0]), options.out.path()) catch e {
+  save(converted, sheets, records.list_separator(files.lists[0]), options.out.path()) catch e {
     complain("can't write the result: {e.detail()}")
     return 3
   }

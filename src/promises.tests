@@ -1,5 +1,5 @@
 import time { Date }
-import ./records { Source }
+import ./records { Files, Source }
 import ./samples { everyone, random_queues }
 import ./turns_model { random_spots, take_turns }
 
@@ -42,10 +42,12 @@ test "a circle is described by the first row of each promise" {
     Source { name: "first", text: "member,building\n2,Engen\n1,Engen\n01,ENGEN\n" },
     Source { name: "second", text: "member,building\n1,Engen\n2,havnen\n" },
   ]
-  (lists, changeover) =
-    ([Source { name: "lists", text: list }], Date { year: 2027, month: 2, day: 1 })
-  expect problems(register.read(lists, [], [], promise_files[..1], changeover)).is_empty()
-  expect problems(register.read(lists, [], [], promise_files, changeover)) == [
+  var files = Files { lists: [Source { name: "lists", text: list }], promises: promise_files[..1] }
+  changeover = Date { year: 2027, month: 2, day: 1 }
+  expect problems(register.read(files, changeover)).is_empty()
+
+  files.promises.push(promise_files[1])
+  expect problems(register.read(files, changeover)) == [
     "these promises form a circle, so they can't all be kept:",
     "second:3: member 2 must stay ahead of member 1 in Havnen",
     "first:3: member 1 must stay ahead of member 2 in Engen",

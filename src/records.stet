@@ -9,6 +9,14 @@ import unicode
 
 pub data Source { name: Text, text: Text }
 
+// The files of one run, by what they hold.
+pub data Files {
+  lists: List<Source> = [],
+  pauses: List<Source> = [],
+  buildings: List<Source> = [],
+  promises: List<Source> = [],
+}
+
 pub data Origin { file: Text, line: Int }
 
 pub Origin is Shown {
@@ -33,23 +41,25 @@ pub data PromiseEntry { origin: Origin, member: Int, building: Text }
 pub data Rows {
   entries: List<Entry>,
   pauses: List<PauseEntry>,
-  buildings: List<Text>,
+  buildings: List<Text>?,  // This is none if there's no buildings file, and then any is allowed.
   promises: List<PromiseEntry>,
   problems: List<Text>,
 }
 
-pub fn read_all(
-  lists: [Source],
-  pause_files: [Source],
-  building_files: [Source] = [],
-  promise_files: [Source] = [],
-) -> Rows {
+pub fn read_all(files: Files) -> Rows {
+  claim (result.buildings is none) == files.buildings.is_empty()
+
   var problems = List<Text>(), entries = List<Entry>(), pauses = List<PauseEntry>()
-  var buildings = List<Text>(), promises = List<PromiseEntry>()
-  for source in lists { entries += read_entries(source, edit problems) }
-  for source in pause_files { pauses += read_pauses(source, edit problems) }
-  for source in building_files { buildings += read_buildings(source, lists[0], edit problems) }
-  for source in promise_files { promises += read_promises(source, edit problems) }
+  var listed = List<Text>(), promises = List<PromiseEntry>()
+  for source in files.lists { entries += read_entries(source, edit problems) }
+  for source in files.pauses { pauses += read_pauses(source, edit problems) }
+  for source in files.buildings {
+    listed += read_buildings(source, files.lists[0], edit problems)
+  }
+
+  for source in files.promises { promises += read_promises(source, edit problems) }
+
+  buildings: List<Text>? = if files.buildings.is_empty() { none } else { listed }
   Rows { entries, pauses, buildings, promises, problems }
 }
 

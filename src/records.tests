@@ -107,7 +107,11 @@ test "a file's layout doesn't change what's read from it" (seed: u64) {
   )
   paused = exported([["member", "from", "to"], ["7", "2022-01-01", ""]], edit rng)
 
-  found = read_all([Source { name: "list", text: list }], [Source { name: "paused", text: paused }])
+  found = read_all(Files {
+    lists: [Source { name: "list", text: list }],
+    pauses: [Source { name: "paused", text: paused }],
+  })
+
   expect found.problems == []
   expect found.entries.map(
     one => "{one.building}|{one.position}|{one.member}|{one.name}|{one.joined}"
@@ -145,7 +149,7 @@ test "each row is read, or else has one printable line that says where it is" (s
     text.add(cells.join(",") + "\n")
   }
 
-  found = read_all([Source { name: "in", text }], [])
+  found = read_all(Files { lists: [Source { name: "in", text }] })
   expect found.entries.map(entry => entry.origin.line) == good
   expect found.problems.map(problem => "{problem.cut(' ').0}") == bad.map(line => "in:{line}:")
   expect not found.problems.join("").chars.any(char => char.is_unsafe_to_print())
@@ -190,8 +194,8 @@ test "whatever the notes hold, no row is lost without a message" (seed: u64) {
   ]
   notes = List.filled_by(4, _ => kinds[rng.below(kinds.size)])
   separator = each(",", ";")
-  lists = read_all([with_notes(list, notes, rng.below(6), separator)], [])
-  pauses = read_all([], [with_notes(paused, notes, rng.below(4), separator)])
+  lists = read_all(Files { lists: [with_notes(list, notes, rng.below(6), separator)] })
+  pauses = read_all(Files { pauses: [with_notes(paused, notes, rng.below(4), separator)] })
 
   expect lists.entries.size == 4 or not lists.problems.is_empty()
   expect pauses.pauses.size == 4 or not pauses.problems.is_empty()
@@ -201,7 +205,7 @@ test "whatever the notes hold, no row is lost without a message" (seed: u64) {
 // Reads a buildings file beside a first list that has this separator, and a second that hasn't.
 fn with_buildings(text: Str, separator: Str) -> Rows {
   lists = [separator, "\t"].map(one => Source { name: "list", text: header.replace(",", one) })
-  read_all(lists, [], [Source { name: "in", text }])
+  read_all(Files { lists, buildings: [Source { name: "in", text }] })
 }
 
 test "a buildings file of one column has the first list's separator" {
@@ -293,17 +297,17 @@ fn FileKind.sample(self, count: Int) -> List<List<Text>> {
 fn FileKind.read(self, lines: [List<Text>], separator: Str) -> (List<Text>, List<Text>) {
   file = [Source { name: "in", text: lines.map(cells => cells.join(separator) + "\n").join("") }]
   list = [Source { name: "list", text: header.replace(",", separator) }]
-  found = match self {
-    :list => read_all(file, [])
-    :pauses => read_all(list, file)
-    :buildings => read_all(list, [], file)
-    :promises => read_all(list, [], [], file)
-  }
+  found = read_all(match self {
+    :list => Files { lists: file }
+    :pauses => Files { lists: list, pauses: file }
+    :buildings => Files { lists: list, buildings: file }
+    :promises => Files { lists: list, promises: file }
+  })
 
   members = found.entries.map(one => one.member)
     + found.pauses.map(one => one.member)
     + found.promises.map(one => one.member)
-  (members.map(member => "{member}") + found.buildings, found.problems)
+  (members.map(member => "{member}") + (found.buildings else []), found.problems)
 }
 
 // Adds columns anywhere among the others, in which cells often have a stray quote.

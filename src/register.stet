@@ -5,7 +5,7 @@ import time { Date }
 import unicode
 import ./faithful
 import ./queues { Applicant, Queues, Spot }
-import ./records { Entry, Origin, PauseEntry, PromiseEntry, Source, person_key }
+import ./records { Entry, Files, Origin, PauseEntry, PromiseEntry, Rows, person_key }
 import ./repeats
 import ./waiting { Pause }
 
@@ -34,34 +34,24 @@ pub fn Register.promised(self) -> List<Spot> { @promises.map(promise => promise.
 
 pub data BadInput { problems: List<Text> }
 
-// With no `building_files`, any building is allowed.
-pub fn read(
-  lists: [Source],
-  pause_files: [Source],
-  building_files: [Source],
-  promise_files: [Source],
-  changeover: Date,
-  drop_repeats: Bool = false,
-) -> Register {
-  claim if records.read_all(lists, pause_files, building_files, promise_files) returns given {
+pub fn read(files: Files, changeover: Date, drop_repeats: Bool = false) -> Register {
+  claim if records.read_all(files) returns given {
     succeeds
       == (given.problems.is_empty()
         and faithful.can_be_queued(given.entries, given.pauses, changeover, drop_repeats)
         and faithful.have_possible_years(given.entries, given.pauses, changeover)
         and faithful.are_on_the_lists(given.promises, given.entries)
-        and (building_files.is_empty() or faithful.are_listed(given.entries, given.buildings)))
+        and if given.buildings is some(listed) { faithful.are_listed(given.entries, listed) })
   }
 
-  claim if succeeds
-      and records.read_all(lists, pause_files, building_files, promise_files) returns given {
+  claim if succeeds and records.read_all(files) returns given {
     faithful.is_the_register(result, given.entries, given.pauses, changeover, drop_repeats)
       and faithful.has_the_promises(result, given.promises)
   }
 
   // However many rows somebody had for a building, they have one place there, by their foremost
   // row.
-  claim if succeeds
-      and records.read_all(lists, pause_files, building_files, promise_files) returns given {
+  claim if succeeds and records.read_all(files) returns given {
     faithful.has_one_place_each(result, given.entries)
   }
 
@@ -71,19 +61,17 @@ pub fn read(
   }
 
   // Once the office has said which buildings it has, there's no queue for any other.
-  claim if succeeds
-      and records.read_all(lists, pause_files, building_files, promise_files) returns given {
-    building_files.is_empty() or every name in result.buildings {
-      any listed in given.buildings { unicode.name_key(listed) == unicode.name_key(name) }
+  claim if succeeds and records.read_all(files) returns given {
+    files.buildings.is_empty() or every name in result.buildings {
+      any listed in (given.buildings else []) { unicode.name_key(listed) == unicode.name_key(name) }
     }
   }
 
-  found = records.read_all(lists, pause_files, building_files, promise_files)
+  found = records.read_all(files)
 
   // The checks across rows would be misled by the rows that are missing.
   if not found.problems.is_empty() { fail BadInput { problems: found.problems } }
-  listed: [Text]? = if building_files.is_empty() { none } else { found.buildings }
-  register = join(found.entries, found.pauses, found.promises, listed, changeover, drop_repeats)
+  register = join(found, changeover, drop_repeats)
   prove every one in register.people { one.credited_days <= 101 * 366 } by {
     credit_is_limited(one, found.entries, found.pauses, changeover)
   }
@@ -91,31 +79,24 @@ pub fn read(
   register
 }
 
-fn join(
-  entries: [Entry],
-  pauses: [PauseEntry],
-  promises: [PromiseEntry],
-  listed: [Text]?,
-  changeover: Date,
-  drop_repeats: Bool,
-) -> Register {
+fn join(rows: Rows, changeover: Date, drop_repeats: Bool) -> Register {
   claim succeeds
-    == (faithful.can_be_queued(entries, pauses, changeover, drop_repeats)
-      and faithful.have_possible_years(entries, pauses, changeover)
-      and faithful.are_on_the_lists(promises, entries)
-      and if listed is some(names) { faithful.are_listed(entries, names) })
+    == (faithful.can_be_queued(rows.entries, rows.pauses, changeover, drop_repeats)
+      and faithful.have_possible_years(rows.entries, rows.pauses, changeover)
+      and faithful.are_on_the_lists(rows.promises, rows.entries)
+      and if rows.buildings is some(names) { faithful.are_listed(rows.entries, names) })
   claim if succeeds {
-    faithful.is_the_register(result, entries, pauses, changeover, drop_repeats)
-      and faithful.has_the_promises(result, promises)
-      and faithful.has_one_place_each(result, entries)
+    faithful.is_the_register(result, rows.entries, rows.pauses, changeover, drop_repeats)
+      and faithful.has_the_promises(result, rows.promises)
+      and faithful.has_one_place_each(result, rows.entries)
   }
 
   // A dropped row only loses its place. It's still a sign-up, so all but the queues use `entries`.
-  repeated = if drop_repeats { repeats.find(entries) } else { repeats.Repeats {} }
-  queued: [Entry] = if drop_repeats { repeated.kept } else { entries }
-  prove identical(queued, faithful.queued_rows(entries, drop_repeats))
-  prove every entry in queued { entries.has(entry) }
-  prove every entry in entries {
+  repeated = if drop_repeats { repeats.find(rows.entries) } else { repeats.Repeats {} }
+  queued: [Entry] = if drop_repeats { repeated.kept } else { rows.entries }
+  prove identical(queued, faithful.queued_rows(rows.entries, drop_repeats))
+  prove every entry in queued { rows.entries.has(entry) }
+  prove every entry in rows.entries {
     any own in queued {
       faithful.is_same_choice(own, entry) and own.position <= entry.position
     }
@@ -132,18 +113,19 @@ fn join(
   proof sound_lists_are_consistent(old_lists, queued, changeover)
   prove problems.is_empty() == faithful.are_consistent(queued, [], changeover)
   problems += repeat_problems(repeated, changeover)
-  prove problems.is_empty() == faithful.can_be_queued(entries, [], changeover, drop_repeats)
-  problems += pause_problems(pauses, entries)
-  prove problems.is_empty() == faithful.can_be_queued(entries, pauses, changeover, drop_repeats)
-  problems += year_problems(entries, pauses, changeover)
-  if listed is some(names) { problems += building_problems(entries, names) }
-  problems += promise_problems(promises, entries)
+  prove problems.is_empty() == faithful.can_be_queued(rows.entries, [], changeover, drop_repeats)
+  problems += pause_problems(rows.pauses, rows.entries)
+  prove problems.is_empty()
+    == faithful.can_be_queued(rows.entries, rows.pauses, changeover, drop_repeats)
+  problems += year_problems(rows.entries, rows.pauses, changeover)
+  if rows.buildings is some(names) { problems += building_problems(rows.entries, names) }
+  problems += promise_problems(rows.promises, rows.entries)
   if not problems.is_empty() { fail BadInput { problems } }
 
-  people = people_of(entries, pauses, changeover)
+  people = people_of(rows.entries, rows.pauses, changeover)
   buildings = old_lists.map(list => list[0].building)
   prove faithful.are_the_buildings(buildings, queued)
-  prove faithful.are_the_buildings(buildings, entries)
+  prove faithful.are_the_buildings(buildings, rows.entries)
   numbered = queues_of(old_lists, people)
   prove every building, list in numbered.lists {
     faithful.is_the_queue(list, buildings[building], people, queued)
@@ -152,9 +134,9 @@ fn join(
   }
 
   prove every building, list in numbered.lists {
-    faithful.goes_by_foremost_rows(list, buildings[building], people, entries)
+    faithful.goes_by_foremost_rows(list, buildings[building], people, rows.entries)
   } by {
-    dropping_keeps_queue(list, buildings[building], people, queued, entries)
+    dropping_keeps_queue(list, buildings[building], people, queued, rows.entries)
   }
 
   Register {
@@ -162,7 +144,7 @@ fn join(
     people,
     buildings,
     queues: numbered,
-    promises: promises_of(promises, old_lists),
+    promises: promises_of(rows.promises, old_lists),
     dropped: repeated.dropped,
   }
 }

@@ -1,4 +1,5 @@
 import random
+import ./records { Source }
 
 // Each of `buildings` gets a file of its own.
 fn register_of(
@@ -13,7 +14,8 @@ fn register_of(
   building_files = buildings.map(name => Source { name: "buildings", text: "building\n{name}" })
   promised = Source { name: "promises", text: "member,building\n" + promises.join("\n") }
   changeover = Date { year: 2027, month: 1, day: 31 }
-  read([list], [paused], building_files, [promised], changeover, drop_repeats)
+  files = Files { lists: [list], pauses: [paused], buildings: building_files, promises: [promised] }
+  read(files, changeover, drop_repeats)
 }
 
 fn problems_in(
@@ -137,7 +139,8 @@ test "each date that's too early has a message, and no other has" (seed: u64) {
   }
 
   var problems = List<Text>()
-  _ = read([list], [paused], [], [], drawn_date(year, edit rng).0) catch e { problems = e.problems }
+  files = Files { lists: [list], pauses: [paused] }
+  _ = read(files, drawn_date(year, edit rng).0) catch e { problems = e.problems }
   expect problems.sorted() == expected.sorted()
 }
 

@@ -1,9 +1,9 @@
-import ./records { Source }
+import ./records { Files, Source }
 
 fn entries_of(lines: [Text]) -> List<Entry> {
   rows = lines.map(line => "{line},2020-01-01\n").join("")
   list = Source { name: "lists", text: "building,position,member,name,joined\n{rows}" }
-  records.read_all([list], []).entries
+  records.read_all(Files { lists: [list] }).entries
 }
 
 fn lines_of(entries: [Entry]) -> List<Int> { entries.map(entry => entry.origin.line) }
