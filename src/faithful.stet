@@ -1,8 +1,9 @@
 // What it means for a register to say just what the rows say. Only claims use these terms.
 import time { Date }
 import unicode
+import ./names
 import ./queues { Applicant }
-import ./records { Entry, PauseEntry, PromiseEntry, person_key }
+import ./records { Entry, PauseEntry, PromiseEntry }
 import ./register { Person, Register }
 
 // Whether the rows can all be true, apart from the places of any that are dropped.
@@ -64,7 +65,7 @@ pub spec fn dropped_rows(entries: [Entry]) -> [Entry] {
 pub spec fn have_one_name_per_list(entries: [Entry]) -> Bool {
   every a in entries {
     every b in entries {
-      if is_same_choice(a, b) { person_key(a.name) == person_key(b.name) }
+      if is_same_choice(a, b) { is_same_name(a.name, b.name) }
     }
   }
 }
@@ -98,7 +99,7 @@ pub spec fn has_the_promises(register: Register, rows: [PromiseEntry]) -> Bool {
     (row, building, at) = (rows[index], promise.spot.building, promise.spot.at)
     promise.origin == row.origin
       and building < min(lists.size, register.buildings.size)
-      and unicode.name_key(register.buildings[building]) == unicode.name_key(row.building)
+      and is_same_name(register.buildings[building], row.building)
       and at < lists[building].size
       and lists[building][at] < register.people.size
       and register.people[lists[building][at]].member == row.member
@@ -177,7 +178,7 @@ pub spec fn is_on_pause(member: Int, pauses: [PauseEntry], day: Int) -> Bool {
 
 // Each building in the entries has one queue, and there are no other queues.
 pub spec fn are_the_buildings(buildings: [Text], entries: [Entry]) -> Bool {
-  buildings.all_distinct(name => unicode.name_key(name))
+  buildings.all_distinct(name => unicode.name_key(names.as_seen(name)))
     and (every entry in entries {
       any name in buildings { is_for(entry, name) }
     })
@@ -186,8 +187,10 @@ pub spec fn are_the_buildings(buildings: [Text], entries: [Entry]) -> Bool {
     })
 }
 
-pub spec fn is_for(entry: Entry, building: Str) -> Bool {
-  unicode.name_key(entry.building) == unicode.name_key(building)
+pub spec fn is_for(entry: Entry, building: Str) -> Bool { is_same_name(entry.building, building) }
+
+pub spec fn is_same_name(a: Str, b: Str) -> Bool {
+  unicode.name_key(names.as_seen(a)) == unicode.name_key(names.as_seen(b))
 }
 
 // The queue has the members that the building's entries name, once each, in the order of their

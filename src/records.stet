@@ -6,6 +6,7 @@ part stray_quotes
 import csv
 import time { Date }
 import unicode
+import ./names
 
 pub data Source { name: Text, text: Text }
 
@@ -36,6 +37,17 @@ pub data Entry {
 pub data PauseEntry { origin: Origin, member: Int, first: Date, last: Date? }
 
 pub data PromiseEntry { origin: Origin, member: Int, building: Text }
+
+// A member's choice of a building. Rows have the same one, however they spell the building.
+pub data Choice { member: Int, building_key: Text }
+
+pub fn Choice.new(member: Int, building: Str) -> Choice {
+  Choice { member, building_key: names.key(building) }
+}
+
+pub fn Entry.choice(self) -> Choice { Choice(@member, @building) }
+
+pub fn PromiseEntry.choice(self) -> Choice { Choice(@member, @building) }
 
 // The rows that could be read, and a line for each mistake.
 pub data Rows {
@@ -190,12 +202,12 @@ fn read_header(edit reader: csv.Reader) -> List<Text> {
   if next_filled(edit reader) { reader.row.map(column_name) } else { [] }
 }
 
-fn column_name(heading: Text) -> Text { as_seen(heading).lower_ascii() }
+fn column_name(heading: Text) -> Text { names.as_seen(heading).lower_ascii() }
 
 // Moves to the next row that isn't blank, or returns false if there's none.
 fn next_filled(edit reader: csv.Reader) -> Bool {
   while reader.next() {
-    if not reader.row.all(is_blank) { return true }
+    if not reader.row.all(text => names.is_blank(text)) { return true }
   }
 
   false
@@ -222,27 +234,11 @@ fn cell(row: Row, column: Str) -> Text {
 
 fn label(row: Row, column: Str) -> Text {
   text = cell(row, column)
-  if is_blank(text) { fail Mistake { message: "{column} is blank" } }
+  if names.is_blank(text) { fail Mistake { message: "{column} is blank" } }
   text
 }
 
-fn building_name(row: Row) -> Text { as_seen(label(row, "building")) }
-
-// Two people's names are the same if they would be as buildings' names.
-pub fn person_key(name: Str) -> Text { unicode.name_key(as_seen(name)) }
-
-fn is_blank(text: Text) -> Bool { as_seen(text).is_empty() }
-
-// The text without its invisible characters, and with one plain space between words. People's names
-// are only compared in this form, and not written in it, since some scripts need those characters.
-fn as_seen(text: Str) -> Text {
-  var visible = ""
-  for char in text.chars {
-    if not unicode.is_default_ignorable(char) { visible.push_char(char) }
-  }
-
-  unicode.words(visible).join(" ")
-}
+fn building_name(row: Row) -> Text { names.as_seen(label(row, "building")) }
 
 fn number(row: Row, column: Str) -> Int {
   text = cell(row, column)

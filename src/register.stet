@@ -2,10 +2,10 @@
 part register_lemmas
 
 import time { Date }
-import unicode
 import ./faithful
+import ./names
 import ./queues { Applicant, Queues, Spot }
-import ./records { Entry, Files, Origin, PauseEntry, PromiseEntry, Rows, person_key }
+import ./records { Choice, Entry, Files, Origin, PauseEntry, PromiseEntry, Rows }
 import ./repeats
 import ./waiting { Pause }
 
@@ -63,7 +63,7 @@ pub fn read(files: Files, changeover: Date, drop_repeats: Bool = false) -> Regis
   // Once the office has said which buildings it has, there's no queue for any other.
   claim if succeeds and records.read_all(files) returns given {
     files.buildings.is_empty() or every name in result.buildings {
-      any listed in (given.buildings else []) { unicode.name_key(listed) == unicode.name_key(name) }
+      any listed in (given.buildings else []) { faithful.is_same_name(listed, name) }
     }
   }
 
@@ -84,7 +84,7 @@ fn join(rows: Rows, changeover: Date, drop_repeats: Bool) -> Register {
     == (faithful.can_be_queued(rows.entries, rows.pauses, changeover, drop_repeats)
       and faithful.have_possible_years(rows.entries, rows.pauses, changeover)
       and faithful.are_on_the_lists(rows.promises, rows.entries)
-      and if rows.buildings is some(names) { faithful.are_listed(rows.entries, names) })
+      and if rows.buildings is some(listed) { faithful.are_listed(rows.entries, listed) })
   claim if succeeds {
     faithful.is_the_register(result, rows.entries, rows.pauses, changeover, drop_repeats)
       and faithful.has_the_promises(result, rows.promises)
@@ -118,7 +118,7 @@ fn join(rows: Rows, changeover: Date, drop_repeats: Bool) -> Register {
   prove problems.is_empty()
     == faithful.can_be_queued(rows.entries, rows.pauses, changeover, drop_repeats)
   problems += year_problems(rows.entries, rows.pauses, changeover)
-  if rows.buildings is some(names) { problems += building_problems(rows.entries, names) }
+  if rows.buildings is some(listed) { problems += building_problems(rows.entries, listed) }
   problems += promise_problems(rows.promises, rows.entries)
   if not problems.is_empty() { fail BadInput { problems } }
 
@@ -152,15 +152,13 @@ fn join(rows: Rows, changeover: Date, drop_repeats: Bool) -> Register {
 // Each building's entries, sorted by position.
 fn lists_of(entries: [Entry]) -> List<List<Entry>> {
   claim every list in result { is_one_list(list, entries) }
-  claim result.all_distinct(list => unicode.name_key(list[0].building))
+  claim result.all_distinct(list => names.key(list[0].building))
   claim every entry in entries {
     any list in result { faithful.is_for(entry, list[0].building) }
   }
 
-  groups = entries
-    .group_by(entry => unicode.name_key(entry.building))
-    .entry_list()
-    .sorted_by(group => group.key)
+  groups =
+    entries.group_by(entry => names.key(entry.building)).entry_list().sorted_by(group => group.key)
   prove groups.all_distinct(group => group.key)
 
   lists = groups.map(group => by_position(group.value))
@@ -270,9 +268,9 @@ fn year_problems(entries: [Entry], pauses: [PauseEntry], changeover: Date) -> Li
 fn building_problems(entries: [Entry], listed: [Text]) -> List<Text> {
   claim result.is_empty() == faithful.are_listed(entries, listed)
 
-  keys = Set.of(listed.map(name => unicode.name_key(name)))
+  keys = Set.of(listed.map(name => names.key(name)))
   entries
-    .filter(entry => not keys.has(unicode.name_key(entry.building)))
+    .filter(entry => not keys.has(names.key(entry.building)))
     .map(entry => "{entry.origin}: building \"{entry.building}\" isn't in any buildings file")
 }
 
@@ -280,47 +278,38 @@ fn promise_problems(promises: [PromiseEntry], entries: [Entry]) -> List<Text> {
   claim result.is_empty() == faithful.are_on_the_lists(promises, entries)
 
   if promises.is_empty() { return [] }
-  places = Set.of(entries.map(entry => (entry.member, unicode.name_key(entry.building))))
-  promises
-    .filter(promise => not places.has((promise.member, unicode.name_key(promise.building))))
-    .map(promise => {
-      "{promise.origin}: member {promise.member} isn't on the list for {promise.building}"
-    })
+  chosen = Set.of(entries.map(entry => entry.choice()))
+  promises.filter(promise => not chosen.has(promise.choice())).map(promise => {
+    "{promise.origin}: member {promise.member} isn't on the list for {promise.building}"
+  })
 }
 
 // Finds the place that each row promises.
 fn promises_of(promises: [PromiseEntry], old_lists: [List<Entry>]) -> List<Promise> {
   claim result.size == promises.size and every index, promise in result {
     promise.origin == promises[index].origin
-      and is_place_of(
-        promise.spot,
-        promises[index].member,
-        unicode.name_key(promises[index].building),
-        old_lists,
-      )
+      and is_place_of(promise.spot, promises[index].choice(), old_lists)
   }
 
   if promises.is_empty() { return [] }
-  var spots = Map<(Int, Text), Spot>()
+  var spots = Map<Choice, Spot>()
   for building, list in old_lists {
-    invariant every row, spot in spots { is_place_of(spot, row.0, row.1, old_lists) }
+    invariant every choice, spot in spots { is_place_of(spot, choice, old_lists) }
 
-    key = unicode.name_key(list[0].building)
-    for at, entry in list { spots[(entry.member, key)] = Spot { building, at } }
+    for at, entry in list { spots[entry.choice()] = Spot { building, at } }
   }
 
   promises.map(promise => Promise {
     origin: promise.origin,
-    spot: spots.get((promise.member, unicode.name_key(promise.building)))
-      else panic("every promise is for a place on a list"),
+    spot: spots.get(promise.choice()) else panic("every promise is for a place on a list"),
   })
 }
 
-spec fn is_place_of(spot: Spot, member: Int, key: Str, old_lists: [List<Entry>]) -> Bool {
+spec fn is_place_of(spot: Spot, choice: Choice, old_lists: [List<Entry>]) -> Bool {
   spot.building < old_lists.size
     and spot.at < old_lists[spot.building].size
-    and old_lists[spot.building][spot.at].member == member
-    and unicode.name_key(old_lists[spot.building][0].building) == key
+    and old_lists[spot.building][spot.at].member == choice.member
+    and names.key(old_lists[spot.building][spot.at].building) == choice.building_key
 }
 
 fn people_of(entries: [Entry], pauses: [PauseEntry], changeover: Date) -> List<Person> {
@@ -360,9 +349,9 @@ fn person(own: [Entry], own_pauses: [PauseEntry], changeover: Date) -> Person {
   by_date = own.sorted_by(entry => (entry.joined, entry.name))
   (earliest, latest) = (by_date[0], by_date[by_date.size - 1])
 
-  var spellings = Set.of([person_key(latest.name)]), other_names = List<Text>()
+  var spellings = Set.of([names.key(latest.name)]), other_names = List<Text>()
   for entry in by_date {
-    if spellings.add(person_key(entry.name)) { other_names.push(entry.name) }
+    if spellings.add(names.key(entry.name)) { other_names.push(entry.name) }
   }
 
   today = changeover.day_number()

@@ -1,4 +1,5 @@
 import random
+import unicode
 import ./records { Source }
 
 // Each of `buildings` gets a file of its own.

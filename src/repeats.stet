@@ -1,7 +1,7 @@
 // Finds the rows that repeat a member on one building's list.
-import unicode
 import ./faithful
-import ./records { Entry, person_key }
+import ./names
+import ./records { Choice, Entry }
 
 // The rows are in the order in which they were read.
 pub data Repeats {
@@ -35,7 +35,7 @@ pub fn find(entries: [Entry]) -> Repeats {
     invariant dropped
       == range_list(0, at).filter(i => not faithful.is_foremost(entries, i)).map(i => entries[i])
     invariant problems.is_empty() == every i in 0..at {
-      person_key(entries[i].name) == person_key(entries[foremost[i]].name)
+      names.key(entries[i].name) == names.key(entries[foremost[i]].name)
     }
 
     invariant every i in 0..at {
@@ -50,7 +50,7 @@ pub fn find(entries: [Entry]) -> Repeats {
 
     dropped.push(entry)
     first = entries[foremost[at]]
-    if person_key(entry.name) != person_key(first.name) {
+    if names.key(entry.name) != names.key(first.name) {
       problems.push(
         "{entry.origin}: member {entry.member}, {entry.name}, is already on the list for {entry.building} as {first.name}, at {first.origin}, so they may be two people"
       )
@@ -75,19 +75,19 @@ fn foremost_rows(entries: [Entry]) -> List<Int> {
     faithful.is_foremost(entries, index) and faithful.is_same_choice(entries[index], entries[at])
   }
 
-  keys = entries.map(entry => (entry.member, unicode.name_key(entry.building)))
-  var foremost = Map<(Int, Text), Int>()
-  for at, key in keys {
-    invariant every own, index in foremost { 0 <= index < at and keys[index] == own }
+  choices = entries.map(entry => entry.choice())
+  var foremost = Map<Choice, Int>()
+  for at, choice in choices {
+    invariant every own, index in foremost { 0 <= index < at and choices[index] == own }
     invariant every i in 0..at {
-      foremost.get(keys[i]) is some(index)
+      foremost.get(choices[i]) is some(index)
         and (entries[index].position < entries[i].position
           or (entries[index].position == entries[i].position and index <= i))
     }
 
-    so_far = foremost.get(key) else at
-    foremost[key] = if entries[at].position < entries[so_far].position { at } else { so_far }
+    so_far = foremost.get(choice) else at
+    foremost[choice] = if entries[at].position < entries[so_far].position { at } else { so_far }
   }
 
-  keys.map(key => foremost.get(key) else panic("every row was looked at"))
+  choices.map(choice => foremost.get(choice) else panic("every row was looked at"))
 }
