@@ -2,9 +2,10 @@
 import time { Date }
 import unicode
 import ./names
+import ./people { Person }
 import ./queues { Applicant }
 import ./records { Entry, PauseEntry, PromiseEntry }
-import ./register { Person, Register }
+import ./register { Register }
 
 // Whether the rows can all be true, apart from the places of any that are dropped.
 pub spec fn can_be_queued(

@@ -4,19 +4,10 @@ part register_lemmas
 import time { Date }
 import ./faithful
 import ./names
+import ./people { Person, credit_is_limited, people_of }
 import ./queues { Applicant, Queues, Spot }
 import ./records { Choice, Entry, Files, Origin, PauseEntry, PromiseEntry, Rows }
 import ./repeats
-import ./waiting { Pause }
-
-pub data Person {
-  member: Int,
-  name: Text,
-  other_names: List<Text>,  // Other names that the lists give this member number.
-  joined: Date,
-  credited_days: Int,
-  is_paused: Bool,  // On the day of the changeover.
-}
 
 pub data Promise { origin: Origin, spot: Spot }
 
@@ -310,64 +301,6 @@ spec fn is_place_of(spot: Spot, choice: Choice, old_lists: [List<Entry>]) -> Boo
     and spot.at < old_lists[spot.building].size
     and old_lists[spot.building][spot.at].member == choice.member
     and names.key(old_lists[spot.building][spot.at].building) == choice.building_key
-}
-
-fn people_of(entries: [Entry], pauses: [PauseEntry], changeover: Date) -> List<Person> {
-  claim faithful.are_the_members(result, entries)
-  claim faithful.are_by_seniority(result)
-  claim every one in result { faithful.is_credited(one, entries, pauses, changeover) }
-
-  pauses_by_member = pauses.group_by(pause => pause.member)
-  entries_by_member = entries.group_by(entry => entry.member)
-  var people = List<Person>()
-  for member, own in entries_by_member {
-    invariant people.all_distinct(one => one.member)
-    invariant every one in people { not _rest.has(one.member) }
-    invariant every entry in entries {
-      _rest.has(entry.member) or any one in people { one.member == entry.member }
-    }
-
-    invariant every one in people { faithful.is_credited(one, entries, pauses, changeover) }
-
-    prove own == entries.filter(entry => entry.member == member)
-    one = person(own, pauses_by_member.get(member) else [], changeover)
-    proof own_rows_suffice(one, entries, pauses, changeover)
-    people.push(one)
-  }
-
-  people.sort_by(one => (-one.credited_days, one.member))
-  people
-}
-
-// `own` is all of one member's entries, and `own_pauses` is all of their pauses.
-fn person(own: [Entry], own_pauses: [PauseEntry], changeover: Date) -> Person {
-  proved require own.size > 0, every entry in own { entry.member == own[0].member }
-  proved require every pause in own_pauses { pause.member == own[0].member }
-  claim result.member == own[0].member
-  claim faithful.is_credited(result, own, own_pauses, changeover)
-
-  by_date = own.sorted_by(entry => (entry.joined, entry.name))
-  (earliest, latest) = (by_date[0], by_date[by_date.size - 1])
-
-  var spellings = Set.of([names.key(latest.name)]), other_names = List<Text>()
-  for entry in by_date {
-    if spellings.add(names.key(entry.name)) { other_names.push(entry.name) }
-  }
-
-  today = changeover.day_number()
-  pauses = own_pauses.map(pause => Pause {
-    first: pause.first.day_number(),
-    last: pause.last.map(day => day.day_number()),
-  })
-
-  Person {
-    member: latest.member,
-    name: latest.name,
-    other_names,
-    joined: earliest.joined,
-    credited_days: waiting.credited_days(earliest.joined.day_number(), today, pauses),
-    is_paused: waiting.is_paused(pauses, today),
-  }
 }
 
 // Replaces each entry with its member's index in `people`.

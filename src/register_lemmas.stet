@@ -1,6 +1,8 @@
 // Lemmas for the proof that the register says what the rows say.
 part of register
 
+import ./people
+
 proof fn sound_lists_are_consistent(lists: [List<Entry>], entries: [Entry], changeover: Date) {
   require every list in lists { is_one_list(list, entries) }
   require every entry in entries {
@@ -55,25 +57,4 @@ proof fn dropping_keeps_queue(
   }
 
   claim faithful.goes_by_foremost_rows(list, building, people, entries)
-}
-
-// Other members' rows have no say in a person's credit.
-proof fn own_rows_suffice(one: Person, entries: [Entry], pauses: [PauseEntry], changeover: Date) {
-  spec own_entries = entries.filter(entry => entry.member == one.member)
-  spec own_pauses = pauses.filter(pause => pause.member == one.member)
-
-  require faithful.is_credited(one, own_entries, own_pauses, changeover)
-
-  claim faithful.is_credited(one, entries, pauses, changeover)
-
-  prove every day: Int {
-    faithful.is_on_pause(one.member, own_pauses, day)
-      == faithful.is_on_pause(one.member, pauses, day)
-  }
-}
-
-proof fn credit_is_limited(one: Person, entries: [Entry], pauses: [PauseEntry], changeover: Date) {
-  require faithful.is_credited(one, entries, pauses, changeover)
-  require faithful.have_possible_years(entries, pauses, changeover)
-  claim one.credited_days <= 101 * 366
 }

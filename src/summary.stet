@@ -1,7 +1,7 @@
 // What the person who runs the command is told.
 import ./conversion { Conversion }
+import ./people { Person }
 import ./records { Entry }
-import ./register { Person }
 
 pub fn summary(converted: Conversion) -> Text {
   applicants = converted.register.people.size.with_noun("applicant", "applicants")
