@@ -1,13 +1,11 @@
 // Joins the entries by member number. No credit or place depends on the order of the rows or files.
-part register_lemmas
-
 import time { Date }
 import ./faithful
 import ./names
+import ./old_lists { OldLists }
 import ./people { Person, credit_is_limited, people_of }
-import ./queues { Applicant, Queues, Spot }
+import ./queues { Queues, Spot }
 import ./records { Choice, Entry, Files, Origin, PauseEntry, PromiseEntry, Rows }
-import ./repeats
 
 pub data Promise { origin: Origin, spot: Spot }
 
@@ -82,29 +80,10 @@ fn join(rows: Rows, changeover: Date, drop_repeats: Bool) -> Register {
       and faithful.has_one_place_each(result, rows.entries)
   }
 
-  // A dropped row only loses its place. It's still a sign-up, so all but the queues use `entries`.
-  repeated = if drop_repeats { repeats.find(rows.entries) } else { repeats.Repeats {} }
-  queued: [Entry] = if drop_repeats { repeated.kept } else { rows.entries }
-  prove identical(queued, faithful.queued_rows(rows.entries, drop_repeats))
-  prove every entry in queued { rows.entries.has(entry) }
-  prove every entry in rows.entries {
-    any own in queued {
-      faithful.is_same_choice(own, entry) and own.position <= entry.position
-    }
-  }
-
-  var problems = List<Text>()
-  old_lists = lists_of(queued)
-  for at, list in old_lists {
-    invariant problems.is_empty() == every i in 0..at { is_sound(old_lists[i], changeover) }
-
-    problems += list_problems(list, changeover)
-  }
-
-  proof sound_lists_are_consistent(old_lists, queued, changeover)
-  prove problems.is_empty() == faithful.are_consistent(queued, [], changeover)
-  problems += repeat_problems(repeated, changeover)
-  prove problems.is_empty() == faithful.can_be_queued(rows.entries, [], changeover, drop_repeats)
+  lists = old_lists.arrange(rows.entries, drop_repeats)
+  var problems = lists.by_building.flat_map(list => list_problems(list, changeover))
+  problems += repeat_problems(lists, changeover)
+  proof old_lists.can_be_queued_if_sound(lists, rows.entries, changeover, drop_repeats)
   problems += pause_problems(rows.pauses, rows.entries)
   prove problems.is_empty()
     == faithful.can_be_queued(rows.entries, rows.pauses, changeover, drop_repeats)
@@ -114,20 +93,21 @@ fn join(rows: Rows, changeover: Date, drop_repeats: Bool) -> Register {
   if not problems.is_empty() { fail BadInput { problems } }
 
   people = people_of(rows.entries, rows.pauses, changeover)
-  buildings = old_lists.map(list => list[0].building)
+  buildings = lists.buildings()
+  numbered = old_lists.queues_of(lists.by_building, people)
+  spec queued = faithful.queued_rows(rows.entries, drop_repeats)
   prove faithful.are_the_buildings(buildings, queued)
   prove faithful.are_the_buildings(buildings, rows.entries)
-  numbered = queues_of(old_lists, people)
   prove every building, list in numbered.lists {
     faithful.is_the_queue(list, buildings[building], people, queued)
   } by {
-    numbering_keeps_queue(list, old_lists[building], people, queued, changeover)
+    old_lists.numbering_keeps_queue(list, lists.by_building[building], people, queued, changeover)
   }
 
   prove every building, list in numbered.lists {
     faithful.goes_by_foremost_rows(list, buildings[building], people, rows.entries)
   } by {
-    dropping_keeps_queue(list, buildings[building], people, queued, rows.entries)
+    old_lists.dropping_keeps_queue(list, buildings[building], people, queued, rows.entries)
   }
 
   Register {
@@ -135,63 +115,15 @@ fn join(rows: Rows, changeover: Date, drop_repeats: Bool) -> Register {
     people,
     buildings,
     queues: numbered,
-    promises: promises_of(rows.promises, old_lists),
-    dropped: repeated.dropped,
+    promises: promises_of(rows.promises, lists.by_building),
+    dropped: lists.dropped,
   }
-}
-
-// Each building's entries, sorted by position.
-fn lists_of(entries: [Entry]) -> List<List<Entry>> {
-  claim every list in result { is_one_list(list, entries) }
-  claim result.all_distinct(list => names.key(list[0].building))
-  claim every entry in entries {
-    any list in result { faithful.is_for(entry, list[0].building) }
-  }
-
-  groups =
-    entries.group_by(entry => names.key(entry.building)).entry_list().sorted_by(group => group.key)
-  prove groups.all_distinct(group => group.key)
-
-  lists = groups.map(group => by_position(group.value))
-
-  lists
-}
-
-fn by_position(own: [Entry]) -> List<Entry> {
-  claim is_permutation(result, own) and is_by_position(result)
-
-  own.sorted_by(entry => entry.position)
-}
-
-// Whether the list is all of one building's entries, sorted by position.
-spec fn is_one_list(list: [Entry], entries: [Entry]) -> Bool {
-  list.size > 0
-    and is_by_position(list)
-    and (every entry in list { list.count_of(entry) == entries.count_of(entry) })
-    and (every entry in list {
-      entries.has(entry) and faithful.is_for(entry, list[0].building)
-    })
-    and (every entry in entries {
-      if faithful.is_for(entry, list[0].building) { list.has(entry) }
-    })
-}
-
-spec fn is_by_position(list: [Entry]) -> Bool {
-  every j in 0..list.size {
-    every i in 0..j { list[i].position <= list[j].position }
-  }
-}
-
-spec fn is_sound(list: [Entry], changeover: Date) -> Bool {
-  list.all_distinct(entry => entry.member)
-    and list.all_distinct(entry => entry.position)
-    and every entry in list { entry.joined <= changeover }
 }
 
 // `list` is one building's entries, sorted by position.
 fn list_problems(list: [Entry], changeover: Date) -> List<Text> {
-  proved require is_by_position(list)
-  claim result.is_empty() == is_sound(list, changeover)
+  proved require old_lists.is_by_position(list)
+  claim result.is_empty() == old_lists.is_sound(list, changeover)
 
   var problems = List<Text>(), seen_at = Map<Int, Int>()
   for at, entry in list {
@@ -220,12 +152,12 @@ fn late_problem(entry: Entry, changeover: Date) -> Text? {
   "{entry.origin}: joined is after the changeover on {changeover}"
 }
 
-fn repeat_problems(repeated: repeats.Repeats, changeover: Date) -> List<Text> {
+fn repeat_problems(lists: OldLists, changeover: Date) -> List<Text> {
   claim result.is_empty()
-    == (repeated.problems.is_empty()
-      and every entry in repeated.dropped { entry.joined <= changeover })
+    == (lists.name_problems.is_empty()
+      and every entry in lists.dropped { entry.joined <= changeover })
 
-  repeated.problems + repeated.dropped.filter_map(entry => late_problem(entry, changeover))
+  lists.name_problems + lists.dropped.filter_map(entry => late_problem(entry, changeover))
 }
 
 fn pause_problems(pauses: [PauseEntry], entries: [Entry]) -> List<Text> {
@@ -276,16 +208,16 @@ fn promise_problems(promises: [PromiseEntry], entries: [Entry]) -> List<Text> {
 }
 
 // Finds the place that each row promises.
-fn promises_of(promises: [PromiseEntry], old_lists: [List<Entry>]) -> List<Promise> {
+fn promises_of(promises: [PromiseEntry], lists: [List<Entry>]) -> List<Promise> {
   claim result.size == promises.size and every index, promise in result {
     promise.origin == promises[index].origin
-      and is_place_of(promise.spot, promises[index].choice(), old_lists)
+      and is_place_of(promise.spot, promises[index].choice(), lists)
   }
 
   if promises.is_empty() { return [] }
   var spots = Map<Choice, Spot>()
-  for building, list in old_lists {
-    invariant every choice, spot in spots { is_place_of(spot, choice, old_lists) }
+  for building, list in lists {
+    invariant every choice, spot in spots { is_place_of(spot, choice, lists) }
 
     for at, entry in list { spots[entry.choice()] = Spot { building, at } }
   }
@@ -296,35 +228,9 @@ fn promises_of(promises: [PromiseEntry], old_lists: [List<Entry>]) -> List<Promi
   })
 }
 
-spec fn is_place_of(spot: Spot, choice: Choice, old_lists: [List<Entry>]) -> Bool {
-  spot.building < old_lists.size
-    and spot.at < old_lists[spot.building].size
-    and old_lists[spot.building][spot.at].member == choice.member
-    and names.key(old_lists[spot.building][spot.at].building) == choice.building_key
-}
-
-// Replaces each entry with its member's index in `people`.
-fn queues_of(old_lists: [List<Entry>], people: [Person]) -> Queues {
-  proved require every list in old_lists { list.all_distinct(entry => entry.member) }
-
-  // Every list keeps its members, in their order.
-  claim result.applicant_count == people.size and result.lists.size == old_lists.size
-  claim every building, list in old_lists {
-    result.lists[building].size == list.size
-      and every at, entry in list { people[result.lists[building][at]].member == entry.member }
-  }
-
-  var applicants = Map<Int, Applicant>()
-  for applicant, one in people {
-    invariant every member, index in applicants {
-      index < people.size and people[index].member == member
-    }
-
-    applicants[one.member] = applicant
-  }
-
-  lists = old_lists.map(
-    list => list.map(entry => applicants.get(entry.member) else panic("every member is a person"))
-  )
-  Queues(people.size, lists)
+spec fn is_place_of(spot: Spot, choice: Choice, lists: [List<Entry>]) -> Bool {
+  spot.building < lists.size
+    and spot.at < lists[spot.building].size
+    and lists[spot.building][spot.at].member == choice.member
+    and names.key(lists[spot.building][spot.at].building) == choice.building_key
 }

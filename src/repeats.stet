@@ -5,9 +5,9 @@ import ./records { Choice, Entry }
 
 // The rows are in the order in which they were read.
 pub data Repeats {
-  kept: List<Entry> = [],
-  dropped: List<Entry> = [],
-  problems: List<Text> = [],  // A line for each dropped row that may be another person's.
+  kept: List<Entry>,
+  dropped: List<Entry>,
+  problems: List<Text>,  // A line for each dropped row that may be another person's.
 }
 
 // Keeps each member's foremost row for each building.

@@ -1,14 +1,25 @@
-// Lemmas for the proof that the register says what the rows say.
-part of register
+// Lemmas for the proof that the lists, and their queues, say what the rows say.
+part of old_lists
 
-import ./people
+// The rows can all be true just when their lists are sound.
+pub proof fn can_be_queued_if_sound(
+  lists: OldLists,
+  entries: [Entry],
+  changeover: Date,
+  drop_repeats: Bool,
+) {
+  require lists.are_made_from(entries, drop_repeats)
+  claim lists.are_sound(changeover) == faithful.can_be_queued(entries, [], changeover, drop_repeats)
+
+  sound_lists_are_consistent(
+    lists.by_building,
+    faithful.queued_rows(entries, drop_repeats),
+    changeover,
+  )
+}
 
 proof fn sound_lists_are_consistent(lists: [List<Entry>], entries: [Entry], changeover: Date) {
-  require every list in lists { is_one_list(list, entries) }
-  require every entry in entries {
-    any list in lists { faithful.is_for(entry, list[0].building) }
-  }
-
+  require are_the_lists(lists, entries)
   claim (every list in lists { is_sound(list, changeover) })
     == faithful.are_consistent(entries, [], changeover)
 
@@ -29,7 +40,7 @@ proof fn distinct_counts(list: [Entry]) {
   }
 }
 
-proof fn numbering_keeps_queue(
+pub proof fn numbering_keeps_queue(
   list: [Applicant],
   own: [Entry],
   people: [Person],
@@ -41,7 +52,7 @@ proof fn numbering_keeps_queue(
   claim faithful.is_the_queue(list, own[0].building, people, entries)
 }
 
-proof fn dropping_keeps_queue(
+pub proof fn dropping_keeps_queue(
   list: [Applicant],
   building: Str,
   people: [Person],
@@ -49,12 +60,6 @@ proof fn dropping_keeps_queue(
   entries: [Entry],
 ) {
   require faithful.is_the_queue(list, building, people, queued)
-  require every entry in queued { entries.has(entry) }
-  require every entry in entries {
-    any own in queued {
-      faithful.is_same_choice(own, entry) and own.position <= entry.position
-    }
-  }
-
+  require are_the_foremost(queued, entries)
   claim faithful.goes_by_foremost_rows(list, building, people, entries)
 }
