@@ -1,10 +1,66 @@
-// Finds promises that can't all be kept. That happens just when some of them form a circle, in
-// which each binds its holder to rank before the next one's.
+// Finds the place that each promise is for, and the promises that can't all be kept.
 import graph
+import ./names
 import ./queues { Queues, Spot }
+import ./records { Choice, Entry, Origin, PromiseEntry }
 import ./register { Register }
 
-// Describes one circle of promises, or returns nothing if they can all be kept.
+pub data Promise { origin: Origin, spot: Spot }
+
+pub data Located {
+  found: List<Promise> = [],
+  unplaced: List<PromiseEntry> = [],  // The rows whose member isn't on that list.
+}
+
+pub fn locate(rows: [PromiseEntry], lists: [List<Entry>]) -> Located {
+  claim result.unplaced.is_empty() == every row in rows {
+    any list in lists {
+      any entry in list { is_choice_of(entry, row.choice()) }
+    }
+  }
+
+  claim if result.unplaced.is_empty() {
+    result.found.size == rows.size and every index, promise in result.found {
+      promise.origin == rows[index].origin
+        and is_place_of(promise.spot, rows[index].choice(), lists)
+    }
+  }
+
+  var located = Located {}
+  if rows.is_empty() { return located }
+
+  spots = spots_by_choice(lists)
+  for row in rows {
+    match spots.get(row.choice()) {
+      some(spot) => located.found.push(Promise { origin: row.origin, spot })
+      none => located.unplaced.push(row)
+    }
+  }
+
+  located
+}
+
+fn spots_by_choice(lists: [List<Entry>]) -> Map<Choice, Spot> {
+  var spots = Map<Choice, Spot>()
+  for building, list in lists {
+    for at, entry in list { spots[entry.choice()] = Spot { building, at } }
+  }
+
+  spots
+}
+
+pub spec fn is_place_of(spot: Spot, choice: Choice, lists: [List<Entry>]) -> Bool {
+  spot.building < lists.size
+    and spot.at < lists[spot.building].size
+    and is_choice_of(lists[spot.building][spot.at], choice)
+}
+
+pub spec fn is_choice_of(entry: Entry, choice: Choice) -> Bool {
+  entry.member == choice.member and names.key(entry.building) == choice.building_key
+}
+
+// Promises can all be kept unless some of them form a circle, in which each binds its holder to
+// rank before the next one's. This describes one such circle, or returns nothing if there's none.
 pub fn problems(given: Register) -> List<Text> {
   circle = find_circle(given.queues, given.promised()) else return []
   members = circle.map(spot => given.people[given.queues.lists[spot.building][spot.at]].member)

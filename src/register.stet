@@ -4,10 +4,9 @@ import ./faithful
 import ./names
 import ./old_lists { OldLists }
 import ./people { Person, credit_is_limited, people_of }
+import ./promises { Promise }
 import ./queues { Queues, Spot }
-import ./records { Choice, Entry, Files, Origin, PauseEntry, PromiseEntry, Rows }
-
-pub data Promise { origin: Origin, spot: Spot }
+import ./records { Entry, Files, PauseEntry, PromiseEntry, Rows }
 
 // An Applicant is an index in `people`, and `buildings` names the lists in `queues`.
 pub data Register {
@@ -81,6 +80,7 @@ fn join(rows: Rows, changeover: Date, drop_repeats: Bool) -> Register {
   }
 
   lists = old_lists.arrange(rows.entries, drop_repeats)
+  promised = promises.locate(rows.promises, lists.by_building)
   var problems = lists.by_building.flat_map(list => list_problems(list, changeover))
   problems += repeat_problems(lists, changeover)
   proof old_lists.can_be_queued_if_sound(lists, rows.entries, changeover, drop_repeats)
@@ -89,7 +89,7 @@ fn join(rows: Rows, changeover: Date, drop_repeats: Bool) -> Register {
     == faithful.can_be_queued(rows.entries, rows.pauses, changeover, drop_repeats)
   problems += year_problems(rows.entries, rows.pauses, changeover)
   if rows.buildings is some(listed) { problems += building_problems(rows.entries, listed) }
-  problems += promise_problems(rows.promises, rows.entries)
+  problems += promise_problems(promised.unplaced)
   if not problems.is_empty() { fail BadInput { problems } }
 
   people = people_of(rows.entries, rows.pauses, changeover)
@@ -115,7 +115,7 @@ fn join(rows: Rows, changeover: Date, drop_repeats: Bool) -> Register {
     people,
     buildings,
     queues: numbered,
-    promises: promises_of(rows.promises, lists.by_building),
+    promises: promised.found,
     dropped: lists.dropped,
   }
 }
@@ -197,40 +197,6 @@ fn building_problems(entries: [Entry], listed: [Text]) -> List<Text> {
     .map(entry => "{entry.origin}: building \"{entry.building}\" isn't in any buildings file")
 }
 
-fn promise_problems(promises: [PromiseEntry], entries: [Entry]) -> List<Text> {
-  claim result.is_empty() == faithful.are_on_the_lists(promises, entries)
-
-  if promises.is_empty() { return [] }
-  chosen = Set.of(entries.map(entry => entry.choice()))
-  promises.filter(promise => not chosen.has(promise.choice())).map(promise => {
-    "{promise.origin}: member {promise.member} isn't on the list for {promise.building}"
-  })
-}
-
-// Finds the place that each row promises.
-fn promises_of(promises: [PromiseEntry], lists: [List<Entry>]) -> List<Promise> {
-  claim result.size == promises.size and every index, promise in result {
-    promise.origin == promises[index].origin
-      and is_place_of(promise.spot, promises[index].choice(), lists)
-  }
-
-  if promises.is_empty() { return [] }
-  var spots = Map<Choice, Spot>()
-  for building, list in lists {
-    invariant every choice, spot in spots { is_place_of(spot, choice, lists) }
-
-    for at, entry in list { spots[entry.choice()] = Spot { building, at } }
-  }
-
-  promises.map(promise => Promise {
-    origin: promise.origin,
-    spot: spots.get(promise.choice()) else panic("every promise is for a place on a list"),
-  })
-}
-
-spec fn is_place_of(spot: Spot, choice: Choice, lists: [List<Entry>]) -> Bool {
-  spot.building < lists.size
-    and spot.at < lists[spot.building].size
-    and lists[spot.building][spot.at].member == choice.member
-    and names.key(lists[spot.building][spot.at].building) == choice.building_key
+fn promise_problems(unplaced: [PromiseEntry]) -> List<Text> {
+  unplaced.map(row => "{row.origin}: member {row.member} isn't on the list for {row.building}")
 }
