@@ -25,9 +25,14 @@ pub spec fn are_consistent(entries: [Entry], pauses: [PauseEntry], changeover: D
     and (every a in entries {
       every b in entries { a == b or not clash(a, b) }
     })
-    and (every pause in pauses {
-      any entry in entries { entry.member == pause.member }
-    })
+    and are_for_members(pauses, entries)
+}
+
+// Whether each pause is for someone who is on a list.
+pub spec fn are_for_members(pauses: [PauseEntry], entries: [Entry]) -> Bool {
+  every pause in pauses {
+    any entry in entries { entry.member == pause.member }
+  }
 }
 
 spec fn clash(a: Entry, b: Entry) -> Bool {
