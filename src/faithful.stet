@@ -184,7 +184,7 @@ pub spec fn is_on_pause(member: Int, pauses: [PauseEntry], day: Int) -> Bool {
 
 // Each building in the entries has one queue, and there are no other queues.
 pub spec fn are_the_buildings(buildings: [Text], entries: [Entry]) -> Bool {
-  buildings.all_distinct(name => unicode.name_key(names.as_seen(name)))
+  buildings.all_distinct(name => key_of(name))
     and (every entry in entries {
       any name in buildings { is_for(entry, name) }
     })
@@ -195,8 +195,12 @@ pub spec fn are_the_buildings(buildings: [Text], entries: [Entry]) -> Bool {
 
 pub spec fn is_for(entry: Entry, building: Str) -> Bool { is_same_name(entry.building, building) }
 
-pub spec fn is_same_name(a: Str, b: Str) -> Bool {
-  unicode.name_key(names.as_seen(a)) == unicode.name_key(names.as_seen(b))
+pub spec fn is_same_name(a: Str, b: Str) -> Bool { key_of(a) == key_of(b) }
+
+// What's left of a name when case, spacing and invisible characters don't count.
+pub spec fn key_of(name: Str) -> Str {
+  opaque
+  unicode.name_key(names.as_seen(name))
 }
 
 // The queue has the members that the building's entries name, once each, in the order of their

@@ -1,9 +1,14 @@
 // Which spellings are one name. Buildings and people match in the same way.
 import unicode
+import ./faithful
 
 // Two names have the same key if they differ only in case, in the kind or number of spaces between
 // words, or in invisible characters.
-pub fn key(name: Str) -> Text { unicode.name_key(as_seen(name)) }
+pub fn key(name: Str) -> Text {
+  claim result == faithful.key_of(name)
+
+  unicode.name_key(as_seen(name))
+}
 
 // The text without its invisible characters, and with one plain space between words. Buildings are
 // written in this form. People's names aren't, since some scripts need those characters.

@@ -50,7 +50,7 @@ pub spec fn are_the_foremost(queued: [Entry], entries: [Entry]) -> Bool {
 // Whether there's one list for each of the entries' buildings.
 pub spec fn are_the_lists(lists: [List<Entry>], entries: [Entry]) -> Bool {
   (every list in lists { is_one_list(list, entries) })
-    and lists.all_distinct(list => names.key(list[0].building))
+    and lists.all_distinct(list => faithful.key_of(list[0].building))
     and every entry in entries {
       any list in lists { faithful.is_for(entry, list[0].building) }
     }
@@ -63,8 +63,34 @@ fn lists_of(entries: [Entry]) -> List<List<Entry>> {
   groups =
     entries.group_by(entry => names.key(entry.building)).entry_list().sorted_by(group => group.key)
   prove groups.all_distinct(group => group.key)
+  prove every entry in entries { names.key(entry.building) returns _ }
+  prove every group in groups {
+    group.value.size > 0 and every entry in group.value {
+      entries.has(entry) and faithful.key_of(entry.building) == group.key
+    }
+  }
 
-  groups.map(group => by_position(group.value))
+  prove every group in groups {
+    every entry in entries {
+      if faithful.key_of(entry.building) == group.key { group.value.has(entry) }
+    }
+  }
+
+  prove every group in groups {
+    every entry in group.value { group.value.count_of(entry) == entries.count_of(entry) }
+  }
+
+  prove every entry in entries {
+    any group in groups { group.key == faithful.key_of(entry.building) }
+  }
+
+  lists = groups.map(group => by_position(group.value))
+  prove every at, list in lists {
+    list.size > 0 and faithful.key_of(list[0].building) == groups[at].key
+  }
+
+  prove every list in lists { is_one_list(list, entries) }
+  lists
 }
 
 fn by_position(own: [Entry]) -> List<Entry> {
@@ -93,9 +119,11 @@ pub spec fn is_by_position(list: [Entry]) -> Bool {
 }
 
 pub spec fn is_sound(list: [Entry], changeover: Date) -> Bool {
-  list.all_distinct(entry => entry.member)
-    and list.all_distinct(entry => entry.position)
-    and every entry in list { entry.joined <= changeover }
+  has_no_clash(list) and every entry in list { entry.joined <= changeover }
+}
+
+pub spec fn has_no_clash(list: [Entry]) -> Bool {
+  list.all_distinct(entry => entry.member) and list.all_distinct(entry => entry.position)
 }
 
 pub spec fn OldLists.are_sound(self, changeover: Date) -> Bool {
@@ -110,13 +138,7 @@ pub fn OldLists.buildings(self) -> List<Text> { @by_building.map(list => list[0]
 // Replaces each entry with its member's index in `people`.
 pub fn queues_of(lists: [List<Entry>], people: [Person]) -> Queues {
   proved require every list in lists { list.all_distinct(entry => entry.member) }
-
-  // Every list keeps its members, in their order.
-  claim result.applicant_count == people.size and result.lists.size == lists.size
-  claim every building, list in lists {
-    result.lists[building].size == list.size
-      and every at, entry in list { people[result.lists[building][at]].member == entry.member }
-  }
+  claim are_numbered(result, lists, people)
 
   var applicants = Map<Int, Applicant>()
   for applicant, one in people {
@@ -131,4 +153,14 @@ pub fn queues_of(lists: [List<Entry>], people: [Person]) -> Queues {
     list => list.map(entry => applicants.get(entry.member) else panic("every member is a person"))
   )
   Queues(people.size, numbered)
+}
+
+// Whether every list keeps its members, in their order.
+pub spec fn are_numbered(queues: Queues, lists: [List<Entry>], people: [Person]) -> Bool {
+  queues.applicant_count == people.size
+    and queues.lists.size == lists.size
+    and every building, list in lists {
+      queues.lists[building].size == list.size
+        and every at, entry in list { people[queues.lists[building][at]].member == entry.member }
+    }
 }

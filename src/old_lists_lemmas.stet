@@ -40,7 +40,36 @@ proof fn distinct_counts(list: [Entry]) {
   }
 }
 
-pub proof fn numbering_keeps_queue(
+pub proof fn queues_are_faithful(
+  lists: OldLists,
+  buildings: [Text],
+  queues: Queues,
+  people: [Person],
+  entries: [Entry],
+  changeover: Date,
+  drop_repeats: Bool,
+) {
+  spec queued = faithful.queued_rows(entries, drop_repeats)
+
+  require lists.are_made_from(entries, drop_repeats), lists.are_sound(changeover)
+  require are_numbered(queues, lists.by_building, people)
+  require buildings == lists.by_building.map(list => list[0].building)
+
+  claim faithful.are_the_buildings(buildings, entries)
+  claim every building, list in queues.lists {
+    faithful.is_the_queue(list, buildings[building], people, queued)
+      and faithful.goes_by_foremost_rows(list, buildings[building], people, entries)
+  }
+
+  prove faithful.are_the_buildings(buildings, queued)
+  prove every building, list in queues.lists {
+    faithful.is_the_queue(list, buildings[building], people, queued)
+  } by {
+    numbering_keeps_queue(list, lists.by_building[building], people, queued, changeover)
+  }
+}
+
+proof fn numbering_keeps_queue(
   list: [Applicant],
   own: [Entry],
   people: [Person],
@@ -50,16 +79,4 @@ pub proof fn numbering_keeps_queue(
   require is_one_list(own, entries), is_sound(own, changeover), list.size == own.size
   require every at, one in list { one < people.size and people[one].member == own[at].member }
   claim faithful.is_the_queue(list, own[0].building, people, entries)
-}
-
-pub proof fn dropping_keeps_queue(
-  list: [Applicant],
-  building: Str,
-  people: [Person],
-  queued: [Entry],
-  entries: [Entry],
-) {
-  require faithful.is_the_queue(list, building, people, queued)
-  require are_the_foremost(queued, entries)
-  claim faithful.goes_by_foremost_rows(list, building, people, entries)
 }

@@ -1,6 +1,6 @@
 // Finds the place that each promise is for, and the promises that can't all be kept.
 import graph
-import ./names
+import ./faithful
 import ./queues { Queues, Spot }
 import ./records { Choice, Entry, Origin, PromiseEntry }
 import ./register { Register }
@@ -13,25 +13,20 @@ pub data Located {
 }
 
 pub fn locate(rows: [PromiseEntry], lists: [List<Entry>]) -> Located {
-  claim result.unplaced.is_empty() == every row in rows {
-    any list in lists {
-      any entry in list { is_choice_of(entry, row.choice()) }
-    }
-  }
-
-  claim if result.unplaced.is_empty() {
-    result.found.size == rows.size and every index, promise in result.found {
-      promise.origin == rows[index].origin
-        and is_place_of(promise.spot, rows[index].choice(), lists)
-    }
-  }
+  claim result.unplaced.is_empty() == every row in rows { has_place(row, lists) }
+  claim if result.unplaced.is_empty() { are_for_the_rows(result.found, rows, lists) }
 
   var located = Located {}
   if rows.is_empty() { return located }
 
   spots = spots_by_choice(lists)
-  for row in rows {
-    match spots.get(row.choice()) {
+  for at, row in rows {
+    invariant located.unplaced.is_empty() == every i in 0..at { has_place(rows[i], lists) }
+    invariant if located.unplaced.is_empty() { are_for_the_rows(located.found, rows[..at], lists) }
+
+    choice = row.choice()
+    prove spots.has(choice) == has_place(row, lists)
+    match spots.get(choice) {
       some(spot) => located.found.push(Promise { origin: row.origin, spot })
       none => located.unplaced.push(row)
     }
@@ -41,6 +36,16 @@ pub fn locate(rows: [PromiseEntry], lists: [List<Entry>]) -> Located {
 }
 
 fn spots_by_choice(lists: [List<Entry>]) -> Map<Choice, Spot> {
+  claim every choice, spot in result {
+    is_place_of(spot, choice.member, choice.building_key, lists)
+  }
+
+  claim every list in lists {
+    every entry in list {
+      result.has(Choice { member: entry.member, building_key: faithful.key_of(entry.building) })
+    }
+  }
+
   var spots = Map<Choice, Spot>()
   for building, list in lists {
     for at, entry in list { spots[entry.choice()] = Spot { building, at } }
@@ -49,14 +54,28 @@ fn spots_by_choice(lists: [List<Entry>]) -> Map<Choice, Spot> {
   spots
 }
 
-pub spec fn is_place_of(spot: Spot, choice: Choice, lists: [List<Entry>]) -> Bool {
-  spot.building < lists.size
-    and spot.at < lists[spot.building].size
-    and is_choice_of(lists[spot.building][spot.at], choice)
+pub spec fn has_place(row: PromiseEntry, lists: [List<Entry>]) -> Bool {
+  any list in lists {
+    any entry in list {
+      entry.member == row.member and faithful.is_for(entry, row.building)
+    }
+  }
 }
 
-pub spec fn is_choice_of(entry: Entry, choice: Choice) -> Bool {
-  entry.member == choice.member and names.key(entry.building) == choice.building_key
+// Whether each promise is for the place that its row's member has in that building.
+pub spec fn are_for_the_rows(found: [Promise], rows: [PromiseEntry], lists: [List<Entry>]) -> Bool {
+  found.size == rows.size and every index, promise in found {
+    row = rows[index]
+    promise.origin == row.origin
+      and is_place_of(promise.spot, row.member, faithful.key_of(row.building), lists)
+  }
+}
+
+spec fn is_place_of(spot: Spot, member: Int, key: Str, lists: [List<Entry>]) -> Bool {
+  spot.building < lists.size
+    and spot.at < lists[spot.building].size
+    and lists[spot.building][spot.at].member == member
+    and faithful.key_of(lists[spot.building][spot.at].building) == key
 }
 
 // Promises can all be kept unless some of them form a circle, in which each binds its holder to

@@ -33,6 +33,10 @@ fn list_problems(lists: OldLists, changeover: Date) -> List<Text> {
 
   var found = List<RowProblem>(), all_rows = List<[Entry]>()
   for index, list in lists.by_building {
+    invariant found.is_empty()
+      == every i in 0..index { old_lists.has_no_clash(lists.by_building[i]) }
+    invariant all_rows.size == index and every i in 0..index { all_rows[i] == lists.by_building[i] }
+
     found += clashes(list, index)
     all_rows.push(list)
   }
@@ -47,8 +51,7 @@ fn list_problems(lists: OldLists, changeover: Date) -> List<Text> {
 // The rows of one building whose member or position is also an earlier row's.
 fn clashes(list: [Entry], index: Int) -> List<RowProblem> {
   proved require old_lists.is_by_position(list)
-  claim result.is_empty()
-    == (list.all_distinct(entry => entry.member) and list.all_distinct(entry => entry.position))
+  claim result.is_empty() == old_lists.has_no_clash(list)
 
   var found = List<RowProblem>(), seen_at = Map<Int, Int>()
   for at, entry in list {

@@ -87,27 +87,16 @@ fn join(rows: Rows, changeover: Date, drop_repeats: Bool) -> Register {
 
   people = people_of(rows.entries, rows.pauses, changeover)
   buildings = lists.buildings()
-  numbered = old_lists.queues_of(lists.by_building, people)
-  spec queued = faithful.queued_rows(rows.entries, drop_repeats)
-  prove faithful.are_the_buildings(buildings, queued)
-  prove faithful.are_the_buildings(buildings, rows.entries)
-  prove every building, list in numbered.lists {
-    faithful.is_the_queue(list, buildings[building], people, queued)
-  } by {
-    old_lists.numbering_keeps_queue(list, lists.by_building[building], people, queued, changeover)
-  }
-
-  prove every building, list in numbered.lists {
-    faithful.goes_by_foremost_rows(list, buildings[building], people, rows.entries)
-  } by {
-    old_lists.dropping_keeps_queue(list, buildings[building], people, queued, rows.entries)
-  }
+  queues = old_lists.queues_of(lists.by_building, people)
+  proof old_lists.queues_are_faithful(
+    lists, buildings, queues, people, rows.entries, changeover, drop_repeats,
+  )
 
   Register {
     changeover,
     people,
     buildings,
-    queues: numbered,
+    queues,
     promises: promised.found,
     dropped: lists.dropped,
   }
