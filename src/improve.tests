@@ -60,9 +60,9 @@ test "after any moves, a draft has the queues and the reversals that its order g
   }
 
   for building, list in circle.lists {
-    line = draft.lines[building]
-    expect line.waiting.map(one => one.applicant) == draft.order.filter(one => list.has(one))
-    expect line.seats.map(seat => line.waiting[seat].applicant) == list
+    queue = draft.queues[building]
+    expect queue.standings.map(one => one.applicant) == draft.order.filter(one => list.has(one))
+    expect queue.new_places.map(place => queue.standings[place].applicant) == list
   }
 
   pairs = reversals(circle, draft.order)
