@@ -1,5 +1,6 @@
 // Reduces the reversals in a circle that's too large for an exact search.
 import ./bindings { Bindings }
+import ./costs { swap_cost }
 import ./queues { Applicant, Queues, Spot }
 
 // Moves one applicant at a time to their best rank, until no such move is left. A move has to
@@ -119,69 +120,124 @@ fn Draft.best_rank(self, bindings: Bindings, applicant: Applicant, spots: [Spot]
   for other in bindings.before(applicant) { first = max(first, @ranks[other] + 1) }
   for other in bindings.after(applicant) { last = min(last, @ranks[other] - 1) }
 
-  (here, own) = (@ranks[applicant], @reversals[applicant])
-  forward = @best_move(applicant, spots, -1, here - first, own.ahead)
-  back = @best_move(applicant, spots, 1, last - here, own.behind)
+  here = @ranks[applicant]
+  forward = @best_move(applicant, spots, :forward, here - first)
+  back = @best_move(applicant, spots, :back, last - here)
   if back.cost < forward.cost { here + back.distance } else { here - forward.distance }
+}
+
+// `step` is what going that way adds to a rank or a place.
+table Direction | step: Int {
+  forward       | -1
+  back          | 1
 }
 
 data Move { distance: Int = 0, cost: Int = 0 }
 
-const block_size = 64
-
-// The cheapest move of up to `furthest` ranks, in the direction of `step`. The applicant has
-// `removable` reversals on that side. A move that helps can't add more than that, and ends by
-// removing one, so the work depends on their number, and not on the length of the queues.
+// The cheapest move of up to `furthest` ranks in one direction. A move that helps ends by removing
+// one of the applicant's reversals on that side, and can't add more than they have there. So the
+// work depends on their number, and not on the length of the queues.
 fn Draft.best_move(
   self,
   applicant: Applicant,
   spots: [Spot],
-  step: Int,
+  direction: Direction,
   furthest: Int,
-  removable: Int,
 ) -> Move {
+  own = @reversals[applicant]
+  removable = if direction is :forward { own.ahead } else { own.behind }
   if removable == 0 { return Move {} }
-  here = @ranks[applicant]
 
-  // One reversal outweighs all that a move can gain in seniority.
-  reversal_cost = 2 * spots.sum(spot => @queues[spot.building].standings.size)
-
-  // In each queue, the place of the next applicant to pass.
-  var new_places = spots.map(spot => @queues[spot.building].new_places[spot.at] + step)
-  var best = Move {}, cost = 0, added = 0, removed = 0, start = 1
-  var costs = [0; block_size]
-  while start <= furthest and removed < removable and added <= removable {
-    // What it costs to pass each rank of a block. The next block starts at the nearest applicant.
-    end = min(start + block_size, furthest + 1)
-    var next = furthest + 1, last = -1
-    for at, spot in spots {
-      standings = @queues[spot.building].standings[..]
-      var place = new_places[at]
-      while standings.get(place) is some(other) {
-        distance = (@ranks[other.applicant] - here) * step
-        if distance >= end {
-          next = min(next, distance)
-          break
-        }
-
-        adds = (other.old_place - spot.at) * step > 0
-        if adds { added += 1 } else { removed += 1 }
-        costs[distance - start] += (if adds { reversal_cost } else { -reversal_cost })
-          + (if other.applicant > applicant { step } else { -step })
-        last = max(last, distance - start)
-        place += step
-      }
-
-      new_places[at] = place
-    }
-
-    for offset in 0..=last {
-      cost += replace(edit costs[offset], 0)
-      if cost < best.cost { best = Move { distance: start + offset, cost } }
-    }
-
-    start = next
+  var walk = Walk(self, applicant, spots, direction), block = Block {}, best = Move {}
+  while block.start <= furthest and walk.removed < removable and walk.added <= removable {
+    next = walk.pass(edit block, furthest)
+    block.add_up(edit best)
+    block.start = next
   }
 
   best
+}
+
+// A move passes people in the order of their ranks, but finds them in several queues. To spare
+// merging those, each queue in turn adds its costs to a block of distances, which is then read in
+// order. A short block lets a walk stop early, and skip ranks that hold nobody from its queues. A
+// long one spreads the work of visiting each queue. 64 is between the two, and changes no result.
+const block_size = 64
+
+type Block {
+  start: Int = 1,                              // The distance that `costs` begins with.
+  costs: [Int; block_size] = [0; block_size],  // What it costs to pass each rank.
+  used: Int = 0,                               // The costs from here on are 0.
+  cost_so_far: Int = 0,                        // What it costs to pass all the earlier blocks.
+}
+
+fn Block.add(edit self, distance: Int, cost: Int) {
+  @costs[distance - @start] += cost
+  @used = max(@used, distance - @start + 1)
+}
+
+// Empties the block, and keeps any move that ends in it and is cheaper than `best`.
+fn Block.add_up(edit self, edit best: Move) {
+  for offset in 0..@used {
+    @cost_so_far += replace(edit @costs[offset], 0)
+    if @cost_so_far < best.cost {
+      best = Move { distance: @start + offset, cost: @cost_so_far }
+    }
+  }
+
+  @used = 0
+}
+
+// One applicant's way past the others in their queues. It changes nothing in the draft.
+type Walk {
+  draft: read Draft,
+  applicant: Applicant,
+  spots: [Spot],
+  direction: Direction,
+  reversal_cost: Size,
+  next_places: List<Int>,  // For each spot, the place of the next one to pass in its queue.
+  added: Int = 0,          // The reversals that it has added so far.
+  removed: Int = 0,        // And those that it has removed.
+}
+
+fn Walk.new(draft: Draft, applicant: Applicant, spots: [Spot], direction: Direction) -> Walk {
+  // One reversal outweighs all that a move can gain in seniority.
+  reversal_cost = 2 * spots.sum(spot => draft.queues[spot.building].standings.size)
+  next_places = spots.map(spot => draft.queues[spot.building].new_places[spot.at] + direction.step)
+  Walk { draft, applicant, spots, direction, reversal_cost, next_places }
+}
+
+// Passes everyone in the block, up to `furthest`, and adds their costs to it. Returns the distance
+// to the nearest one who is left, or one beyond `furthest` if that's less.
+fn Walk.pass(edit self, edit block: Block, furthest: Int) -> Int {
+  (here, step) = (@draft.ranks[@applicant], @direction.step)
+  end = min(block.start + block_size, furthest + 1)
+  var nearest = furthest + 1
+  for at, spot in @spots {
+    standings = @draft.queues[spot.building].standings[..]
+    var place = @next_places[at]
+    while standings.get(place) is some(other) {
+      distance = (@draft.ranks[other.applicant] - here) * step
+      if distance >= end {
+        nearest = min(nearest, distance)
+        break
+      }
+
+      block.add(distance, @pass_one(other, spot.at))
+      place += step
+    }
+
+    @next_places[at] = place
+  }
+
+  nearest
+}
+
+// Counts the reversal that passing `other` adds or removes in one queue, and returns the cost.
+fn Walk.pass_one(edit self, other: Standing, old_place: Int) -> Int {
+  own = Standing { applicant: @applicant, old_place }
+  (first, second) = if @direction is :forward { (own, other) } else { (other, own) }
+  is_reversal = first.old_place > second.old_place
+  if is_reversal { @added += 1 } else { @removed += 1 }
+  swap_cost(first.applicant, second.applicant, is_reversal, @reversal_cost)
 }

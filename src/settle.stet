@@ -2,6 +2,7 @@
 // equals, it's better if it has fewer cases of a junior before a senior in the same queue. Only
 // orders that obey the bindings are considered.
 import ./bindings { Bindings }
+import ./costs { pair_cost }
 import ./improve { improve }
 import ./merge { merge }
 import ./queues { Applicant, Queues }
@@ -13,12 +14,6 @@ const largest_exact_circle = 12
 pub fn settle(circle: Queues, bindings: Bindings = Bindings()) -> List<Applicant> {
   if circle.applicant_count <= largest_exact_circle { return best_order(circle, bindings) }
   improve(circle, bindings.impose_on(merge(circle)), bindings)
-}
-
-// What it costs, in one queue, to rank `first` before `second`. A `reversal_cost` above any
-// possible total of the other costs makes reversals count first.
-fn pair_cost(first: Applicant, second: Applicant, is_reversal: Bool, reversal_cost: Int) -> Int {
-  (if is_reversal { reversal_cost } else { 0 }) + (if first > second { 1 } else { 0 })
 }
 
 // The best order of all. Of several, it's the one that has seniors earliest.
