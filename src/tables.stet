@@ -39,17 +39,20 @@ type Out { separator: csv.Separator, text: Text = "" }
 
 fn Out.write_exact(edit self, cells: [Text]) { csv.add_exact_row(edit @text, cells, @separator) }
 
-// Adds an exact cell to a row that the next write ends.
-fn Out.begin_with(edit self, cell: Text) {
-  @write_exact([cell])
-  @text.truncate(@text.size - "\r\n".size)
-  @text.push(@separator)
-}
-
 fn Out.write_guarded(edit self, cells: [Text]) {
   var writer = csv.Writer.for_people(@separator)
   writer.write_row(cells)
   @text.add(writer.take_text())
+}
+
+// Writes one row, of a cell that's exact and then others that are guarded.
+fn Out.write_mixed(edit self, exact: Text, guarded: [Text]) {
+  // The library only quotes whole rows. So each part is written as a row, and a separator takes the
+  // place of the line ending between them.
+  @write_exact([exact])
+  @text.truncate(@text.size - "\r\n".size)
+  @text.push(@separator)
+  @write_guarded(guarded)
 }
 
 fn Out.take_text(edit self) -> Text { replace(edit @text, "") }
@@ -94,8 +97,7 @@ fn write_reversals(edit out: Out, converted: Conversion, applicant: Applicant) {
   for spot in converted.spots[applicant] {
     for other in reverse converted.overtakers_at(spot) {
       overtaker = converted.register.people[other]
-      out.begin_with(converted.register.buildings[spot.building])
-      out.write_guarded([
+      out.write_mixed(converted.register.buildings[spot.building], [
         "{overtaken.member}",
         overtaken.name,
         "{overtaker.member}",
