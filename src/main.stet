@@ -111,7 +111,7 @@ fn main() -> u8 {
   clash = promises.problems(input)
   if not clash.is_empty() { return refuse(clash) }
 
-  if not warn(input.dropped.map(summary.dropped_row) + summary.warnings(input.people)) {
+  if not warn(summary.warnings(input)) {
     complain("can't write a warning, so no result is written")
     return 3
   }
@@ -125,8 +125,6 @@ fn main() -> u8 {
     return 3
   }
 
-  Console.print(summary.summary(converted))
-  if options.protects_places() { Console.print(summary.protected_places(converted)) }
-  if options.drop_repeats { Console.print(summary.repeated_rows(converted)) }
+  Console.print(summary.summary(converted, options.protects_places(), options.drop_repeats))
   0
 }

@@ -2,8 +2,18 @@
 import ./conversion { Conversion }
 import ./people { Person }
 import ./records { Entry }
+import ./register { Register }
 
-pub fn summary(converted: Conversion) -> Text {
+// All that's printed once the result is written. An option gets its line even if it changed
+// nothing.
+pub fn summary(converted: Conversion, protects_places: Bool, drop_repeats: Bool) -> Text {
+  var text = ranks_and_reversals(converted)
+  if protects_places { text.add("\n{protected_places(converted)}") }
+  if drop_repeats { text.add("\n{repeated_rows(converted)}") }
+  text
+}
+
+fn ranks_and_reversals(converted: Conversion) -> Text {
   applicants = converted.register.people.size.with_noun("applicant", "applicants")
   buildings = converted.register.buildings.size.with_noun("building", "buildings")
   opening = "Ranked {applicants} for {buildings}."
@@ -25,23 +35,27 @@ pub fn summary(converted: Conversion) -> Text {
     """
 }
 
-pub fn protected_places(converted: Conversion) -> Text {
+fn protected_places(converted: Conversion) -> Text {
   kept = converted.protected.count((_, place) => place.is_kept())
   gave_way = converted.protected.size - kept
   "Protected places: {kept.with_commas()} kept, {gave_way.with_commas()} gave way."
 }
 
-pub fn repeated_rows(converted: Conversion) -> Text {
+fn repeated_rows(converted: Conversion) -> Text {
   "Repeated rows dropped: {converted.register.dropped.size.with_commas()}."
 }
 
-pub fn dropped_row(row: Entry) -> Text {
+// All the warnings, which are given before the result is written.
+pub fn warnings(register: Register) -> List<Text> {
+  register.dropped.map(dropped_row) + register.people.filter_map(several_names)
+}
+
+fn dropped_row(row: Entry) -> Text {
   "{row.origin}: dropped a repeated row of member {row.member} for {row.building}"
 }
 
 // Two names may be a marriage, or a mistyped number that has joined two people into one.
-pub fn warnings(people: [Person]) -> List<Text> {
-  people.filter(person => not person.other_names.is_empty()).map(person => {
-    "member {person.member}, {person.name}, is also listed as {person.other_names.join(" and as ")}"
-  })
+fn several_names(person: Person) -> Text? {
+  if person.other_names.is_empty() { return none }
+  "member {person.member}, {person.name}, is also listed as {person.other_names.join(" and as ")}"
 }
