@@ -4,8 +4,7 @@ import ./people { Person }
 import ./records { Entry }
 import ./register { Register }
 
-// All that's printed once the result is written. An option gets its line even if it changed
-// nothing.
+// All that's printed once the result is written. An option has its line even if it did nothing.
 pub fn summary(converted: Conversion, protects_places: Bool, drop_repeats: Bool) -> Text {
   var text = ranks_and_reversals(converted)
   if protects_places { text.add("\n{protected_places(converted)}") }
