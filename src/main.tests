@@ -27,11 +27,12 @@ fn with_tool(scene: fn()) {
   scenarios.run(main, autostart: false, files: [("lists.csv", lists)], scene)
 }
 
-// The lines of a CSV file of the result, without its header.
-fn rows_of(name: Str) -> List<Text> {
-  text = read_file("out/{name}") else panic("no {name}")
-  text.lines()[1..].map(line => "{line}")
+fn result_file(name: Str) -> Text {
+  read_file("out/{name}") else panic("the result has no {name}")
 }
+
+// The lines of a CSV file of the result, without its header.
+fn rows_of(name: Str) -> List<Text> { result_file(name).lines()[1..].map(line => "{line}") }
 
 test "a circle is settled, and its one reversal is listed" with scenarios {
   with_tool(() => {
@@ -49,7 +50,7 @@ test "a circle is settled, and its one reversal is listed" with scenarios {
       "3,Solgården,1,2",
       "5,Solgården,3,3",
     ]
-    expect read_file("out/reversals.csv")
+    expect result_file("reversals.csv")
       == "\u{feff}building,overtaken_member,overtaken_name,by_member,by_name,contradiction\r\n"
         + "Solgården,3,Cai,1,Ann,1\r\n"
   })
@@ -68,17 +69,16 @@ test "lists may be in several files, and the first chooses the separator" with s
   with_tool(() => {
     write_file("more.csv", "building;position;member;name;joined\nÅen;1;6;=Fie;30.01.2027\n")
     expect run_command("more.csv {command}").exit_code == 0
+    expect result_file("ranks.csv")
+      .starts_with("\u{feff}rank;member;name;credited_days;paused;contradiction\r\n")
     expect rows_of("ranks.csv")[5] == `"6";"6";"'=Fie";"1";"no";""`
   })
 }
 
 test "bad input is reported, and nothing is written" with scenarios {
   with_tool(() => {
-    expect run_command("lists.csv --date 2027-01-20 --out out") == CommandResult {
-      exit_code: 1,
-      stderr: "onelist: lists.csv:2: joined is after the changeover on 2027-01-20\n",
-    }
-
+    expect run_command("lists.csv --date 2027-01-20 --out out")
+      == refusal(["lists.csv:2: joined is after the changeover on 2027-01-20"])
     expect run_command("nothing.csv {command}")
       == CommandResult { exit_code: 2, stderr: "onelist: nothing.csv: no such file or folder\n" }
     expect run_command("lists.csv --out out").exit_code == 2
@@ -90,7 +90,7 @@ test "a statement shows the places before and after, and says who overtook and w
   with_tool(() => {
     write_file("pauses.csv", "member,from,to\n1,2027-01-16,\n")
     expect run_command("{command} --pauses pauses.csv").exit_code == 0
-    expect read_file("out/statements/1.txt") == """
+    expect statement_of(1) == """
       Waiting list statement, 2027-01-31
       Ann, member 1
 
@@ -108,7 +108,7 @@ test "a statement shows the places before and after, and says who overtook and w
       settled by credited waiting time and by keeping the number of reversals down.
 
       """
-    expect read_file("out/statements/2.txt") == """
+    expect statement_of(2) == """
       Waiting list statement, 2027-01-31
       Bo, member 2
 
@@ -128,21 +128,21 @@ test "a statement shows the places before and after, and says who overtook and w
 
 test "the summary counts contradictions and reversals" with scenarios {
   with_tool(() => {
-    expect run_command(command) == CommandResult {
-      stdout: "Ranked 5 applicants for 3 buildings.\nSettled 1 contradiction among 3 applicants.\n"
-        + "1 applicant is overtaken, in 1 reversal. See reversals.csv.\n",
-    }
+    expect run_command(command) == printed("""
+      Ranked 5 applicants for 3 buildings.
+      Settled 1 contradiction among 3 applicants.
+      1 applicant is overtaken, in 1 reversal. See reversals.csv.
+      """)
   })
 }
 
 test "two names for one member number give a warning" with scenarios {
   with_tool(() => {
     write_file("lists.csv", "{header}A,1,1,Ann,2020-01-01\nB,1,1,Bo,2021-01-01\n")
-    expect run_command(command) == CommandResult {
-      stdout: "Ranked 1 applicant for 2 buildings.\n"
-        + "The old lists allow a common order, so nobody is overtaken.\n",
-      stderr: "onelist: warning: member 1, Bo, is also listed as Ann\n",
-    }
+    expect run_command(command)
+      == printed("Ranked 1 applicant for 2 buildings.\n{nobody_overtaken}", [
+        "member 1, Bo, is also listed as Ann",
+      ])
   })
 }
 
@@ -215,9 +215,7 @@ test "contradictions are numbered by their most senior members, whatever their r
   })
 }
 
-fn statement_of(member: Int) -> Text {
-  read_file("out/statements/{member}.txt") else panic("member {member} has no statement")
-}
+fn statement_of(member: Int) -> Text { result_file("statements/{member}.txt") }
 
 // The model doesn't search, so it takes the order from ranks.csv and works out all the rest.
 fn expect_as_modeled(association: Association, options: Str = "", bound: Bound? = none) {
@@ -247,7 +245,7 @@ fn expect_as_modeled(association: Association, options: Str = "", bound: Bound? 
       ("lists.csv", association.list_files[0]),
     ])
     said.stdout += "Repeated rows dropped: {dropped.size}.\n"
-    said.stderr = dropped.map(row => drop_warning(row.origin, row.member, row.building)).join("")
+    said.stderr = warned(dropped.map(row => drop_warning(row.origin, row.member, row.building)))
   }
 
   expect outcome == said
@@ -302,10 +300,7 @@ test "two ditto marks in another column don't make applicants disappear" with sc
         A,4,4,Dea,2020-01-04,
         """,
     )
-    expect run_command(command) == CommandResult {
-      exit_code: 1,
-      stderr: "onelist: lists.csv:2: a quoted cell seems to hold other rows, so look for a stray \"\n",
-    }
+    expect run_command(command) == refusal(["lists.csv:2: {stray_quote}"])
   })
 }
 
@@ -345,10 +340,7 @@ test "the earliest year is allowed, and a pause may reach far outside the wait" 
     write_file("lists.csv", "{header}Engen,1,1,Anne,1927-01-01\nHavnen,1,2,Bo,2019-03-31\n")
     write_file("pauses.csv", "member,from,to\n2,1927-01-01,9999-12-31\n")
     expect run_command("lists.csv --date 2027-02-01 --out out --pauses pauses.csv")
-      == CommandResult {
-        stdout: "Ranked 2 applicants for 2 buildings.\n"
-          + "The old lists allow a common order, so nobody is overtaken.\n",
-      }
+      == printed("Ranked 2 applicants for 2 buildings.\n{nobody_overtaken}")
 
     expect rows_of("ranks.csv") == ["1,1,Anne,36556,no,", "2,2,Bo,0,yes,"]
   })
@@ -369,10 +361,8 @@ test "a misspelled building is refused with --buildings, and is another without"
       == refusal([`lists.csv:3: building "Solgaarden" isn't in any buildings file`])
     expect read_file("out/ranks.csv") is none
 
-    expect run_command(command) == CommandResult {
-      stdout: "Ranked 3 applicants for 2 buildings.\n"
-        + "The old lists allow a common order, so nobody is overtaken.\n",
-    }
+    expect run_command(command)
+      == printed("Ranked 3 applicants for 2 buildings.\n{nobody_overtaken}")
   })
 }
 
@@ -390,11 +380,11 @@ test "buildings files count together, and change no spelling or count" with scen
     )
     write_file("buildings.csv", "building\nAfd. 12,  Engen\n\nHavnen\n")
     write_file("more.csv", "flats,building\n40,SOLGÅRDEN\n12,Havnen\n")
-    expect run_command("{command} --buildings buildings.csv --buildings more.csv")
-      == CommandResult {
-        stdout: "Ranked 2 applicants for 2 buildings.\nSettled 1 contradiction among 2 applicants.\n"
-          + "1 applicant is overtaken, in 1 reversal. See reversals.csv.\n",
-      }
+    expect run_command("{command} --buildings buildings.csv --buildings more.csv") == printed("""
+      Ranked 2 applicants for 2 buildings.
+      Settled 1 contradiction among 2 applicants.
+      1 applicant is overtaken, in 1 reversal. See reversals.csv.
+      """)
 
     expect rows_of("reversals.csv") == ["Solgården;2;Bo;1;Anne;1"]
   })
@@ -452,7 +442,12 @@ fn run_with_promises(rows: Str, options: Str = "") -> CommandResult {
   run_command("{command} --promises promises.csv {options}")
 }
 
-fn printed(lines: Str) -> CommandResult { CommandResult { stdout: "{lines}\n" } }
+// What the command gives when it writes a result.
+fn printed(summary: Str, warnings: [Text] = []) -> CommandResult {
+  CommandResult { stdout: "{summary}\n", stderr: warned(warnings) }
+}
+
+fn warned(warnings: [Text]) -> Text { warnings.map(one => "onelist: warning: {one}\n").join("") }
 
 test "a promise is kept, though two other lists disagree" with scenarios {
   with_tool(() => {
@@ -546,7 +541,7 @@ test "promises files count together, and a repeated promise counts once" with sc
     expect run_with_promises("2,\"Afd. 12, Engen\"\n", "--promises more.csv --front 1")
       == printed("""
         Ranked 3 applicants for 2 buildings.
-        The old lists allow a common order, so nobody is overtaken.
+        {nobody_overtaken}
         Protected places: 3 kept, 0 gave way.
         """)
   })
@@ -590,7 +585,7 @@ test "protections.csv and the statements say which places were kept" with scenar
   with_tool(() => {
     write_queues([("Engen", [1, 2, 3]), ("Havnen", [2, 1]), ("Åen", [2, 1])])
     expect run_with_promises("2,Havnen\n", "--front 1").exit_code == 0
-    expect read_file("out/protections.csv")
+    expect result_file("protections.csv")
       == "\u{feff}member,building,old_place,new_place,reason,kept\r\n"
         + "2,Havnen,1,1,promise,yes\r\n2,Åen,1,1,front,yes\r\n1,Engen,1,2,front,no\r\n"
     expect statement_of(1).ends_with("""
@@ -648,10 +643,10 @@ fn run_dropping(rows: Str, options: Str = "") -> CommandResult {
 }
 
 fn drop_warning(origin: Str, member: Int, building: Str) -> Text {
-  "onelist: warning: {origin}: dropped a repeated row of member {member} for {building}\n"
+  "{origin}: dropped a repeated row of member {member} for {building}"
 }
 
-const nobody_overtaken = "The old lists allow a common order, so nobody is overtaken.\n"
+const nobody_overtaken = "The old lists allow a common order, so nobody is overtaken."
 
 test "a repeated row is dropped with --drop-repeats, and refused without" with scenarios {
   rows = "Engen,1,1,Anne,2006-03-01\nEngen,2,2,Bo,2007-03-01\nEngen,3,1,Anne,2012-03-01\n"
@@ -660,10 +655,11 @@ test "a repeated row is dropped with --drop-repeats, and refused without" with s
     expect run_command("lists.csv --date 2027-02-01 --out out")
       == refusal(["lists.csv:4: member 1 is already on the list for Engen, at lists.csv:2"])
 
-    expect run_dropping(rows) == CommandResult {
-      stdout: "Ranked 2 applicants for 1 building.\n{nobody_overtaken}Repeated rows dropped: 1.\n",
-      stderr: "onelist: warning: lists.csv:4: dropped a repeated row of member 1 for Engen\n",
-    }
+    expect run_dropping(rows)
+      == printed(
+        "Ranked 2 applicants for 1 building.\n{nobody_overtaken}\nRepeated rows dropped: 1.",
+        ["lists.csv:4: dropped a repeated row of member 1 for Engen"],
+      )
 
     expect rows_of("choices.csv") == ["1,Engen,1,1", "2,Engen,2,2"]
   })
@@ -679,11 +675,16 @@ test "the lowest position stays, and a dropped row's may be another member's" wi
     Havnen,2,1,Anne,2006-03-01
     """
   with_tool(() => {
-    expect run_dropping(rows) == CommandResult {
-      stdout: "Ranked 3 applicants for 2 buildings.\nSettled 1 contradiction among 2 applicants.\n"
-        + "1 applicant is overtaken, in 1 reversal. See reversals.csv.\nRepeated rows dropped: 1.\n",
-      stderr: drop_warning("lists.csv:2", 1, "Engen"),
-    }
+    expect run_dropping(rows)
+      == printed(
+        """
+          Ranked 3 applicants for 2 buildings.
+          Settled 1 contradiction among 2 applicants.
+          1 applicant is overtaken, in 1 reversal. See reversals.csv.
+          Repeated rows dropped: 1.
+          """,
+        [drop_warning("lists.csv:2", 1, "Engen")],
+      )
 
     expect statement_of(3).contains("Engen: place 3 before, place 3 now, of 3\n")
   })
@@ -699,12 +700,14 @@ test "repeats are found across files, however numbers and buildings are written"
   with_tool(() => {
     write_file("more.csv", header + more)
     expect run_dropping("Engen,1,1,Anne,2006-03-01\nEngen,2,2,Bo,2007-03-01\n", "more.csv")
-      == CommandResult {
-        stdout: "Ranked 3 applicants for 1 building.\n{nobody_overtaken}Repeated rows dropped: 3.\n",
-        stderr: drop_warning("more.csv:2", 1, "ENGEN")
-          + drop_warning("more.csv:3", 2, "Engen")
-          + drop_warning("more.csv:5", 1, "Engen"),
-      }
+      == printed(
+        "Ranked 3 applicants for 1 building.\n{nobody_overtaken}\nRepeated rows dropped: 3.",
+        [
+          drop_warning("more.csv:2", 1, "ENGEN"),
+          drop_warning("more.csv:3", 2, "Engen"),
+          drop_warning("more.csv:5", 1, "Engen"),
+        ],
+      )
   })
 }
 
@@ -724,12 +727,17 @@ test "--front counts only the rows that stay" with scenarios {
     Åen,4,2,Bo,2007-03-01
     """
   with_tool(() => {
-    expect run_dropping(rows, "--front 2") == CommandResult {
-      stdout: "Ranked 5 applicants for 3 buildings.\nSettled 1 contradiction among 2 applicants.\n"
-        + "1 applicant is overtaken, in 2 reversals. See reversals.csv.\n"
-        + "Protected places: 6 kept, 0 gave way.\nRepeated rows dropped: 1.\n",
-      stderr: drop_warning("lists.csv:3", 1, "Engen"),
-    }
+    expect run_dropping(rows, "--front 2")
+      == printed(
+        """
+          Ranked 5 applicants for 3 buildings.
+          Settled 1 contradiction among 2 applicants.
+          1 applicant is overtaken, in 2 reversals. See reversals.csv.
+          Protected places: 6 kept, 0 gave way.
+          Repeated rows dropped: 1.
+          """,
+        [drop_warning("lists.csv:3", 1, "Engen")],
+      )
   })
 }
 
@@ -748,8 +756,7 @@ test "two names on different lists still only give a warning" with scenarios {
     outcome = run_dropping("A,1,1,Ann,2020-01-01\nA,2,1,ANN,2022-01-01\nB,1,1,Bo,2021-01-01\n")
     expect outcome.exit_code == 0
     expect outcome.stderr
-      == drop_warning("lists.csv:3", 1, "A")
-        + "onelist: warning: member 1, ANN, is also listed as Bo\n"
+      == warned([drop_warning("lists.csv:3", 1, "A"), "member 1, ANN, is also listed as Bo"])
   })
 }
 
@@ -770,7 +777,7 @@ test "the summary says so when no row is dropped" with scenarios {
   rows = "Engen,1,1,Anne,2006-03-01\nEngen,2,2,Bo,2007-03-01\nHavnen,1,1,Anne,2006-03-01\n"
   with_tool(() => {
     expect run_dropping(rows) == printed(
-      "Ranked 2 applicants for 2 buildings.\n{nobody_overtaken}Repeated rows dropped: 0."
+      "Ranked 2 applicants for 2 buildings.\n{nobody_overtaken}\nRepeated rows dropped: 0."
     )
   })
 }
@@ -780,7 +787,7 @@ test "each of many dropped rows has a warning, and their count has a comma" with
     outcome = run_dropping("Engen,1,1,Anne,2006-03-01\n".repeat(1205))
     expect outcome.stdout.ends_with("\nRepeated rows dropped: 1,204.\n")
     expect outcome.stderr
-      == List.filled_by(1204, at => drop_warning("lists.csv:{at + 3}", 1, "Engen")).join("")
+      == warned(List.filled_by(1204, at => drop_warning("lists.csv:{at + 3}", 1, "Engen")))
   })
 }
 
@@ -870,13 +877,13 @@ test "with six columns, a row of several lines may hold four commas, but not fiv
         """,
     )
     expect run_command(command)
-      == CommandResult { stdout: "Ranked 2 applicants for 1 building.\n{nobody_overtaken}" }
+      == printed("Ranked 2 applicants for 1 building.\n{nobody_overtaken}")
   })
 }
 
-// The cells of a CSV file of the result, as the new system reads them, without its header.
-fn cells_of(name: Str, separator: csv.Separator) -> List<List<Text>> {
-  csv.rows(read_file("out/{name}") else panic("no {name}"), separator)[1..]
+// Takes rows apart as the new system would, since their quoting is the library's choice.
+fn cells_in(rows: [Text], separator: csv.Separator) -> List<List<Text>> {
+  rows.flat_map(row => csv.rows(row, separator))
 }
 
 test "a building that looks like a formula is written as it is, and a name isn't" with scenarios {
@@ -900,10 +907,10 @@ test "a building that looks like a formula is written as it is, and a name isn't
       1 applicant is overtaken, in 2 reversals. See reversals.csv.
       Protected places: 1 kept, 2 gave way.
       """)
-    expect cells_of("choices.csv", ';').map(row => row[1])
+    expect cells_in(rows_of("choices.csv"), ';').map(row => row[1])
       == [senior, engen, "Havnen", senior, engen, "Havnen"]
-    expect cells_of("protections.csv", ';').map(row => row[1]) == ["Havnen", senior, engen]
-    expect cells_of("reversals.csv", ';')
+    expect cells_in(rows_of("protections.csv"), ';').map(row => row[1]) == ["Havnen", senior, engen]
+    expect cells_in(rows_of("reversals.csv"), ';')
       == [[senior, "2", "'=Bo", "1", "Anne", "1"], [engen, "2", "'=Bo", "1", "Anne", "1"]]
   })
 }
@@ -939,11 +946,11 @@ test "every building reads back as it was chosen, and every name with its guard"
     expect statement_of(1).contains("\n  {building}: place 1 before")
     chosen: List<Text> = [building, building, "X", "X", "Y", "Y"]
     for name in ["choices.csv", "protections.csv"] {
-      expect cells_of(name, separator).map(row => row[1]).sorted() == chosen.sorted()
+      expect cells_in(rows_of(name), separator).map(row => row[1]).sorted() == chosen.sorted()
     }
 
-    expect cells_of("reversals.csv", separator) == [chosen[..1] + guarded]
-    expect cells_of("ranks.csv", separator).map(row => row[2]) == [guarded[3], guarded[1]]
+    expect cells_in(rows_of("reversals.csv"), separator) == [chosen[..1] + guarded]
+    expect cells_in(rows_of("ranks.csv"), separator).map(row => row[2]) == [guarded[3], guarded[1]]
   })
 }
 
@@ -959,13 +966,13 @@ test "names that only differ in spaces or invisible characters are one name" wit
     expect run_dropping("{rows}\nEngen,6,1,ÅseLund,2019-01-01") == refusal([
       "lists.csv:7: member 1, ÅseLund, is already on the list for Engen as Åse Lund, at lists.csv:2, so they may be two people",
     ])
-    expect run_dropping(rows) == CommandResult {
-      stdout: "Ranked 2 applicants for 1 building.\n{nobody_overtaken}Repeated rows dropped: 3.\n",
-      stderr: [4, 5, 6].map(line => drop_warning("lists.csv:{line}", 1, "Engen")).join(""),
-    }
+    expect run_dropping(rows) == printed(
+      "Ranked 2 applicants for 1 building.\n{nobody_overtaken}\nRepeated rows dropped: 3.",
+      [4, 5, 6].map(line => drop_warning("lists.csv:{line}", 1, "Engen")),
+    )
 
     // Of the names from the latest sign-up, this one sorts last.
-    expect cells_of("ranks.csv", ',')[0][2] == "Åse\u{a0}Lund"
+    expect cells_in(rows_of("ranks.csv"), ',')[0][2] == "Åse\u{a0}Lund"
   })
 }
 
@@ -1014,10 +1021,9 @@ test "one paused day can decide whose front place has the first turn" with scena
 test "a dropped row's date can decide whose front place has the first turn" with scenarios {
   with_tool(() => {
     expect run_dropping(two_against_one("2021-01-01") + "Engen,3,1,Anne,2019-01-01\n", "--front 1")
-      == CommandResult {
-        stdout: "{anne_goes_first}\nRepeated rows dropped: 1.\n",
-        stderr: drop_warning("lists.csv:8", 1, "Engen"),
-      }
+      == printed("{anne_goes_first}\nRepeated rows dropped: 1.", [
+        drop_warning("lists.csv:8", 1, "Engen"),
+      ])
   })
 }
 
@@ -1029,15 +1035,14 @@ test "a run that gave a warning leaves a result that a second run doesn't touch"
       "lists.csv",
       "{header}Engen,1,7,Anne Holm,2019-01-01\nHavnen,1,007,Anne Lund,2021-01-01\n",
     )
-    expect run_command(once) == CommandResult {
-      stdout: "Ranked 1 applicant for 2 buildings.\n{nobody_overtaken}",
-      stderr: "onelist: warning: member 7, Anne Lund, is also listed as Anne Holm\n",
-    }
+    expect run_command(once) == printed("Ranked 1 applicant for 2 buildings.\n{nobody_overtaken}", [
+      "member 7, Anne Lund, is also listed as Anne Holm",
+    ])
 
-    before = files.map(name => read_file("out/{name}") else panic("no {name}"))
+    before = files.map(result_file)
     again = run_command(once)
     expect again.exit_code == 3 and again.stdout == "" and again.stderr.contains("exists")
-    expect files.filter_map(name => read_file("out/{name}")) == before
+    expect files.map(result_file) == before
   })
 }
 
@@ -1067,6 +1072,6 @@ test "in a buildings file, an address of two lines isn't taken for two rows" wit
     write_file("lists.csv", "{header}Engen,1,1,Anne,2019-01-01\n")
     write_file("buildings.csv", "building,address,flats\nEngen,\"Algade\nValby, DK\",4\n")
     expect run_command("{command} --buildings buildings.csv")
-      == CommandResult { stdout: "Ranked 1 applicant for 1 building.\n{nobody_overtaken}" }
+      == printed("Ranked 1 applicant for 1 building.\n{nobody_overtaken}")
   })
 }
