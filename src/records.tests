@@ -155,18 +155,6 @@ test "each row is read, or else has one printable line that says where it is" (s
   expect not found.problems.join("").chars.any(char => char.is_unsafe_to_print())
 }
 
-// The rows under a header, with each one's note in the column `at`.
-fn with_notes(rows: [List<Text>], notes: [Text], at: Int, separator: Str) -> Source {
-  var text = ""
-  for line, row in rows {
-    var cells = copy row
-    cells.insert(at, if line == 0 { "note" } else { notes[line - 1] })
-    text.add(cells.join(separator) + "\n")
-  }
-
-  Source { name: "in", text }
-}
-
 test "a stray quote in the header can't swallow rows either" {
   text =
     "building,position,member,name,joined,\"note\nA,1,1,Ann,2020-01-01,\"\nA,2,2,Bo,2020-01-01,"
@@ -176,30 +164,15 @@ test "a stray quote in the header can't swallow rows either" {
 
 test "whatever the notes hold, no row is lost without a message" (seed: u64) {
   var rng = random.new(seed)
-  var list: List<List<Text>> = [["building", "position", "member", "name", "joined"]]
-  var paused: List<List<Text>> = [["member", "from", "to"]]
-  for member in 1..=4 {
-    list.push(["A", "{member}", "{member}", "Ann", "1.2.2020"])
-    paused.push(["{member}", " 2021-01-01", ""])
-  }
+  (kind, separator) = (each(FileKind.list, FileKind.pauses), each(",", ";"))
+  sound: List<Text> = ["", "by phone", "\"Engen 1, 2. tv.; Valby\nmoved\n2020-01-01\""]
+  stray: List<Text> = ["\"", "\"Bo", "Bo\""]
+  var lines = kind.sample(4)
+  add_notes(edit lines, sound + stray, 1, edit rng)
 
-  // The first three are sound CSV, and the rest have a stray quote.
-  kinds: List<Text> = [
-    "",
-    "by phone",
-    "\"Engen 1, 2. tv.; Valby\nmoved\n2020-01-01\"",
-    "\"",
-    "\"Bo",
-    "Bo\"",
-  ]
-  notes = List.filled_by(4, _ => kinds[rng.below(kinds.size)])
-  separator = each(",", ";")
-  lists = read_all(Files { lists: [with_notes(list, notes, rng.below(6), separator)] })
-  pauses = read_all(Files { pauses: [with_notes(paused, notes, rng.below(4), separator)] })
-
-  expect lists.entries.size == 4 or not lists.problems.is_empty()
-  expect pauses.pauses.size == 4 or not pauses.problems.is_empty()
-  if notes.all(note => kinds[..3].has(note)) { expect lists.problems + pauses.problems == [] }
+  (numbers, problems) = kind.read(lines, separator)
+  expect numbers.size == 4 or not problems.is_empty()
+  if not lines.any(cells => cells.any(text => stray.has(text))) { expect problems == [] }
 }
 
 // Reads a buildings file beside a first list that has this separator, and a second that hasn't.
@@ -261,7 +234,7 @@ test "every bad row of a promises file is reported" {
   ]
 }
 
-test "two ditto marks don't make a promise disappear, though it has no date" {
+test "two ditto marks don't make a promise disappear" {
   text = each(
     "member,building,note\n1,Engen,\"\n2,Havnen,\"\n",
     "note;member;building\n\";1;Engen\n\";2;Havnen\n",
@@ -280,16 +253,17 @@ test "a promise may have a note of several lines, within the limit" {
 
 // The columns that this kind of file needs, and then rows for members or buildings 1 to `count`.
 fn FileKind.sample(self, count: Int) -> List<List<Text>> {
-  List.filled_by(count + 1, at => match self {
-    :list => if at == 0 {
-      ["building", "position", "member", "name", "joined"]
-    } else {
-      ["A", "{at}", "{at}", "Ann", "1.2.2020"]
-    }
-    :pauses => if at == 0 { ["member", "from", "to"] } else { ["{at}", "2021-01-01", ""] }
-    :buildings => if at == 0 { ["building"] } else { ["{at}"] }
-    :promises => if at == 0 { ["member", "building"] } else { ["{at}", "A"] }
-  })
+  rows = List.filled_by(count, at => @sample_row("{at + 1}"))
+  [copy @columns] + rows
+}
+
+fn FileKind.sample_row(self, number: Text) -> List<Text> {
+  match self {
+    :list => ["A", number, number, "Ann", "1.2.2020"]
+    :pauses => [number, " 2021-01-01", ""]
+    :buildings => [number]
+    :promises => [number, "A"]
+  }
 }
 
 // Joins the cells as they are, and returns the members or buildings that are read, and the
@@ -310,15 +284,18 @@ fn FileKind.read(self, lines: [List<Text>], separator: Str) -> (List<Text>, List
   (members.map(member => "{member}") + (found.buildings else []), found.problems)
 }
 
-// Adds columns anywhere among the others, in which cells often have a stray quote.
-fn add_marks(edit lines: [List<Text>], edit rng: random.Rng) {
-  marks = ["\"", "\"", "\"", "\"Bo", "Bo\"", "x", "x", "x", ""]
-  for _ in 0..=rng.below(4) {
+// Adds up to `max_columns` columns, and at least one, anywhere among the others. Their cells are
+// drawn from `notes`.
+fn add_notes(edit lines: [List<Text>], notes: [Text], max_columns: Size, edit rng: random.Rng) {
+  for _ in 0..=rng.below(max_columns) {
     at = rng.below(lines[0].size + 1)
     lines[0].insert(at, "note")
-    for edit cells in lines[1..] { cells.insert(at, marks[rng.below(marks.size)]) }
+    for edit cells in lines[1..] { cells.insert(at, notes[rng.below(notes.size)]) }
   }
 }
+
+// Notes that often have a stray quote.
+const marks: List<Text> = ["\"", "\"", "\"", "\"Bo", "Bo\"", "x", "x", "x", ""]
 
 test "in every kind of file, wherever quotes stray, each row is read or the file is refused" (
   seed: u64,
@@ -328,7 +305,7 @@ test "in every kind of file, wherever quotes stray, each row is read or the file
   for _ in 0..50 {
     var lines = kind.sample(2 + rng.below(3))
     if rng.below(2) == 0 { lines[2][rng.below(lines[2].size)] = "31/03/2020" }
-    add_marks(edit lines, edit rng)
+    add_notes(edit lines, marks, 4, edit rng)
 
     (numbers, problems) = kind.read(lines, separator)
     expect numbers.size == lines.size - 1 or not problems.is_empty()
@@ -378,7 +355,7 @@ test "a complete row isn't lost to a quote in the header or in a short row eithe
   (kind, separator) = (each(FileKind.list, FileKind.pauses, FileKind.promises), each(",", ";"))
   for _ in 0..200 {
     var lines = kind.sample(1 + rng.below(3))
-    add_marks(edit lines, edit rng)
+    add_notes(edit lines, marks, 4, edit rng)
     at = rng.below(lines.size - 1)
     if at > 0 {
       needed = 1 + (lines[0].find_last_where(name => name != "note") else panic("no columns"))
