@@ -37,6 +37,29 @@ const rows: List<Text> = [
   "Engen,2,6,Cai,2027-01-11",
 ]
 
+// The words as they might be pasted from a web page or a letter. A reader sees no difference.
+fn pasted(words: [Str], edit rng: random.Rng) -> Text {
+  spaces = [" ", "  ", "\u{a0}", " \u{a0}", "\u{2009}", "\u{202f}", "\u{200b} \u{200b} "]
+  unseen = ["", "", "", "", "\u{ad}", "\u{200b}", "\u{200d}", "\u{2060}", "\u{fe0f}", "\u{feff}"]
+  var text = ""
+  for at, word in words {
+    if at > 0 or rng.below(2) == 0 { text.add(spaces[rng.below(spaces.size)]) }
+    for char in word.chars { text.add("{unseen[rng.below(unseen.size)]}{char}") }
+  }
+
+  text + unseen[rng.below(unseen.size)]
+}
+
+// A day of the year, in one of the forms that the files may use. It's often the first or the last.
+fn drawn_date(year: Int, edit rng: random.Rng) -> (Date, Text) {
+  (month, day) = [(1, 1), (12, 31), (1 + rng.below(12), 1 + rng.below(28))][rng.below(3)]
+  date = Date.of(year, month, day) else panic("every year has that day")
+  padded = year.zero_pad(4)
+  (date, ["{date}", "{day}-{month}-{padded}", "{day}.{month}.{padded}"][rng.below(3)])
+}
+
+// People and their places
+
 test "entries are joined by member number, and wait from the earliest sign-up" {
   register = register_of(rows)
   expect register.people.map(one => (one.member, one.credited_days)) == [(7, 30), (6, 20), (8, 20)]
@@ -62,29 +85,14 @@ test "the order of the rows doesn't matter" {
   expect register_of(rows.reversed()) == register_of(rows)
 }
 
-test "rows that can't all be true are refused" {
-  expect problems_in(["A,1,1,Ann,2020-01-01", "A,2,1,Ann,2020-01-01"])
-    == ["lists:3: member 1 is already on the list for A, at lists:2"]
-  expect problems_in(["A,1,1,Ann,2020-01-01", "A,1,2,Bo,2020-01-01"])
-    == ["lists:3: position 1 in A is already taken, at lists:2"]
-  expect problems_in(["A,1,1,Ann,2027-02-01"])
-    == ["lists:2: joined is after the changeover on 2027-01-31"]
-  expect problems_in(["A,1,1,Ann,2027-01-31"]).is_empty()
-  expect problems_in(rows, ["9,2020-01-01,"]) == ["pauses:2: member 9 isn't on any list"]
+test "a promise finds its place by the number and the name, as they match in the lists" {
+  promises =
+    register_of(rows, promises: ["007,SOLGÅRDEN", "7,En\u{ad}gen", "8, Solgården"]).promises
+  expect promises.map(one => (one.origin.line, one.spot.building, one.spot.at))
+    == [(2, 1, 1), (3, 0, 0), (4, 1, 0)]
 }
 
-// The words as they might be pasted from a web page or a letter. A reader sees no difference.
-fn pasted(words: [Str], edit rng: random.Rng) -> Text {
-  spaces = [" ", "  ", "\u{a0}", " \u{a0}", "\u{2009}", "\u{202f}", "\u{200b} \u{200b} "]
-  unseen = ["", "", "", "", "\u{ad}", "\u{200b}", "\u{200d}", "\u{2060}", "\u{fe0f}", "\u{feff}"]
-  var text = ""
-  for at, word in words {
-    if at > 0 or rng.below(2) == 0 { text.add(spaces[rng.below(spaces.size)]) }
-    for char in word.chars { text.add("{unseen[rng.below(unseen.size)]}{char}") }
-  }
-
-  text + unseen[rng.below(unseen.size)]
-}
+// Names
 
 test "buildings are the same just when their names read the same" (seed: u64) {
   names = ["Blok A", "Blok B", "Blok A 1", "Blok A1", "Blok Å", "Afd. 1-2"]
@@ -100,18 +108,80 @@ test "buildings are the same just when their names read the same" (seed: u64) {
   expect register_of(untidy) == register_of(plain)
 }
 
+test "a member's names are the same just when they read the same, in any case" (seed: u64) {
+  // Each name has two spellings. No two names are the same.
+  names = [
+    ("Åse Lund", "ÅSE LUND"),
+    ("ÅseLund", "a\u{30a}selund"),
+    ("Ase Lund", "ase lund"),
+    ("Åse Lund Holm", "åse lund holm"),
+  ]
+  var rng = random.new(seed), drawn = List<Int>(), typed = List<Text>()
+  for _ in 0..3 {
+    at = rng.below(2) * rng.below(names.size)
+    drawn.push(at)
+    typed.push(pasted([names[at].0, names[at].1][rng.below(2)].words().list(), edit rng))
+  }
+
+  on_one_list = List.filled_by(3, at => "A,{at},1,{typed[at]},202{at}-01-01")
+  expect problems_in(on_one_list, drop_repeats: true).size == drawn.count(at => at != drawn[0])
+
+  on_three = List.filled_by(3, at => "B{at},1,1,{typed[at]},202{at}-01-01")
+  one = register_of(on_three).people[0]
+  expect one.other_names.size == Set.of(drawn).size - 1
+  expect one.name == unicode.trim(typed[2])
+}
+
 test "a name or a building with nothing to see is blank" {
   nothing = each("\u{200b}", "\u{feff} \u{ad}", "\u{a0}")
   expect problems_in(["{nothing},1,1,Ann,2020-01-01", "A,1,1,{nothing},2020-01-01"])
     == ["lists:2: building is blank", "lists:3: name is blank"]
 }
 
-// A day of the year, in one of the forms that the files may use. It's often the first or the last.
-fn drawn_date(year: Int, edit rng: random.Rng) -> (Date, Text) {
-  (month, day) = [(1, 1), (12, 31), (1 + rng.below(12), 1 + rng.below(28))][rng.below(3)]
-  date = Date.of(year, month, day) else panic("every year has that day")
-  padded = year.zero_pad(4)
-  (date, ["{date}", "{day}-{month}-{padded}", "{day}.{month}.{padded}"][rng.below(3)])
+// Dropped rows
+
+test "those behind a dropped row move up, and a promise is for the place that stays" {
+  lines: List<Text> = [
+    "A,3,3,Cai,2020-01-03",
+    "A,2,1,Ann,2020-01-01",
+    "A,1,1,Ann,2020-01-01",
+    "A,2,2,Bo,2020-01-02",
+  ]
+  register = register_of(lines, promises: ["1,A", "3,A"], drop_repeats: true)
+  expect register.queues.lists == [[0, 1, 2]]
+  expect register.promised().map(spot => spot.at) == [0, 2]
+  expect register.dropped.map(entry => entry.origin.line) == [3]
+}
+
+test "without repeats, dropping them changes nothing" {
+  expect register_of(rows, drop_repeats: true) == register_of(rows)
+}
+
+test "a dropped row's sign-up is still credited, whichever row is read first" {
+  position = each(1, 2)
+  lines: List<Text> = ["A,1,1,Ann,2027-01-21", "A,{position},1,Ann,2027-01-01"]
+  expect register_of(lines, drop_repeats: true).people[0].credited_days == 30
+  expect register_of(lines.reversed(), drop_repeats: true).people[0].credited_days == 30
+}
+
+test "a building is spelled as in the front row that stays" {
+  lines: List<Text> = [
+    "ENGEN,2,1,Ann,2020-01-01", "Engen,1,1,Ann,2020-01-01", "engen,1,1,Ann,2020-01-01",
+  ]
+  expect register_of(lines, drop_repeats: true).buildings == ["Engen"]
+}
+
+// Refusals
+
+test "rows that can't all be true are refused" {
+  expect problems_in(["A,1,1,Ann,2020-01-01", "A,2,1,Ann,2020-01-01"])
+    == ["lists:3: member 1 is already on the list for A, at lists:2"]
+  expect problems_in(["A,1,1,Ann,2020-01-01", "A,1,2,Bo,2020-01-01"])
+    == ["lists:3: position 1 in A is already taken, at lists:2"]
+  expect problems_in(["A,1,1,Ann,2027-02-01"])
+    == ["lists:2: joined is after the changeover on 2027-01-31"]
+  expect problems_in(["A,1,1,Ann,2027-01-31"]).is_empty()
+  expect problems_in(rows, ["9,2020-01-01,"]) == ["pauses:2: member 9 isn't on any list"]
 }
 
 test "each date that's too early has a message, and no other has" (seed: u64) {
@@ -175,84 +245,6 @@ test "a row is refused just when no listed building's name reads the same" (seed
   }
 }
 
-test "one run lists the clashes, the early dates and the unknown buildings" {
-  lines: List<Text> = ["A,1,1,Ann,0219-01-01", "A,1,2,Bo,2020-01-01", "B,1,1,Ann,1899-12-30"]
-  expect problems_in(lines, ["9,0220-01-01,"], ["A"]) == [
-    "lists:3: position 1 in A is already taken, at lists:2",
-    "pauses:2: member 9 isn't on any list",
-    "lists:2: joined is 0219-01-01, but the earliest year allowed is 1927",
-    "lists:4: joined is 1899-12-30, but the earliest year allowed is 1927",
-    "pauses:2: from is 0220-01-01, but the earliest year allowed is 1927",
-    `lists:4: building "B" isn't in any buildings file`,
-  ]
-}
-
-test "a promise finds its place by the number and the name, as they match in the lists" {
-  promises =
-    register_of(rows, promises: ["007,SOLGÅRDEN", "7,En\u{ad}gen", "8, Solgården"]).promises
-  expect promises.map(one => (one.origin.line, one.spot.building, one.spot.at))
-    == [(2, 1, 1), (3, 0, 0), (4, 1, 0)]
-}
-
-test "one run lists each promise whose member isn't on that list, with the other mistakes" {
-  promises: List<Text> = ["8,Engen", "6,Engen", "9,Engen", "7,Havnen", "8,Engen"]
-  expect problems_in(rows, ["9,2020-01-01,"], promises: promises) == [
-    "pauses:2: member 9 isn't on any list",
-    "promises:2: member 8 isn't on the list for Engen",
-    "promises:4: member 9 isn't on the list for Engen",
-    "promises:5: member 7 isn't on the list for Havnen",
-    "promises:6: member 8 isn't on the list for Engen",
-  ]
-}
-
-test "those behind a dropped row move up, and a promise is for the place that stays" {
-  lines: List<Text> = [
-    "A,3,3,Cai,2020-01-03",
-    "A,2,1,Ann,2020-01-01",
-    "A,1,1,Ann,2020-01-01",
-    "A,2,2,Bo,2020-01-02",
-  ]
-  register = register_of(lines, promises: ["1,A", "3,A"], drop_repeats: true)
-  expect register.queues.lists == [[0, 1, 2]]
-  expect register.promised().map(spot => spot.at) == [0, 2]
-  expect register.dropped.map(entry => entry.origin.line) == [3]
-}
-
-test "without repeats, dropping them changes nothing" {
-  expect register_of(rows, drop_repeats: true) == register_of(rows)
-}
-
-test "a dropped row's sign-up is still credited, whichever row is read first" {
-  position = each(1, 2)
-  lines: List<Text> = ["A,1,1,Ann,2027-01-21", "A,{position},1,Ann,2027-01-01"]
-  expect register_of(lines, drop_repeats: true).people[0].credited_days == 30
-  expect register_of(lines.reversed(), drop_repeats: true).people[0].credited_days == 30
-}
-
-test "a building is spelled as in the front row that stays" {
-  lines: List<Text> = [
-    "ENGEN,2,1,Ann,2020-01-01", "Engen,1,1,Ann,2020-01-01", "engen,1,1,Ann,2020-01-01",
-  ]
-  expect register_of(lines, drop_repeats: true).buildings == ["Engen"]
-}
-
-test "one run lists the clashes of rows that stay, and the names and dates of dropped ones" {
-  lines: List<Text> = [
-    "A,1,1,Ann,2020-01-01",
-    "A,2,2,Bo,2020-01-01",
-    "A,2,1,Ann,2027-02-01",
-    "A,2,3,Cai,2020-01-01",
-    "A,3,1,Ann,1899-12-30",
-    "A,4,2,Dea,2020-01-01",
-  ]
-  expect problems_in(lines, drop_repeats: true) == [
-    "lists:5: position 2 in A is already taken, at lists:3",
-    "lists:7: member 2, Dea, is already on the list for A as Bo, at lists:3, so they may be two people",
-    "lists:4: joined is after the changeover on 2027-01-31",
-    "lists:6: joined is 1899-12-30, but the earliest year allowed is 1927",
-  ]
-}
-
 test "late sign-ups are listed among the clashes, by building and then from the front" {
   lines: List<Text> = [
     "B,1,1,Ann,2028-01-01",
@@ -284,26 +276,42 @@ test "late sign-ups are listed among the clashes, by building and then from the 
     ]
 }
 
-test "a member's names are the same just when they read the same, in any case" (seed: u64) {
-  // Each name has two spellings. No two names are the same.
-  names = [
-    ("Åse Lund", "ÅSE LUND"),
-    ("ÅseLund", "a\u{30a}selund"),
-    ("Ase Lund", "ase lund"),
-    ("Åse Lund Holm", "åse lund holm"),
+test "one run lists the clashes, the early dates and the unknown buildings" {
+  lines: List<Text> = ["A,1,1,Ann,0219-01-01", "A,1,2,Bo,2020-01-01", "B,1,1,Ann,1899-12-30"]
+  expect problems_in(lines, ["9,0220-01-01,"], ["A"]) == [
+    "lists:3: position 1 in A is already taken, at lists:2",
+    "pauses:2: member 9 isn't on any list",
+    "lists:2: joined is 0219-01-01, but the earliest year allowed is 1927",
+    "lists:4: joined is 1899-12-30, but the earliest year allowed is 1927",
+    "pauses:2: from is 0220-01-01, but the earliest year allowed is 1927",
+    `lists:4: building "B" isn't in any buildings file`,
   ]
-  var rng = random.new(seed), drawn = List<Int>(), typed = List<Text>()
-  for _ in 0..3 {
-    at = rng.below(2) * rng.below(names.size)
-    drawn.push(at)
-    typed.push(pasted([names[at].0, names[at].1][rng.below(2)].words().list(), edit rng))
-  }
+}
 
-  on_one_list = List.filled_by(3, at => "A,{at},1,{typed[at]},202{at}-01-01")
-  expect problems_in(on_one_list, drop_repeats: true).size == drawn.count(at => at != drawn[0])
+test "one run lists the clashes of rows that stay, and the names and dates of dropped ones" {
+  lines: List<Text> = [
+    "A,1,1,Ann,2020-01-01",
+    "A,2,2,Bo,2020-01-01",
+    "A,2,1,Ann,2027-02-01",
+    "A,2,3,Cai,2020-01-01",
+    "A,3,1,Ann,1899-12-30",
+    "A,4,2,Dea,2020-01-01",
+  ]
+  expect problems_in(lines, drop_repeats: true) == [
+    "lists:5: position 2 in A is already taken, at lists:3",
+    "lists:7: member 2, Dea, is already on the list for A as Bo, at lists:3, so they may be two people",
+    "lists:4: joined is after the changeover on 2027-01-31",
+    "lists:6: joined is 1899-12-30, but the earliest year allowed is 1927",
+  ]
+}
 
-  on_three = List.filled_by(3, at => "B{at},1,1,{typed[at]},202{at}-01-01")
-  one = register_of(on_three).people[0]
-  expect one.other_names.size == Set.of(drawn).size - 1
-  expect one.name == unicode.trim(typed[2])
+test "one run lists each promise whose member isn't on that list, with the other mistakes" {
+  promises: List<Text> = ["8,Engen", "6,Engen", "9,Engen", "7,Havnen", "8,Engen"]
+  expect problems_in(rows, ["9,2020-01-01,"], promises: promises) == [
+    "pauses:2: member 9 isn't on any list",
+    "promises:2: member 8 isn't on the list for Engen",
+    "promises:4: member 9 isn't on the list for Engen",
+    "promises:5: member 7 isn't on the list for Havnen",
+    "promises:6: member 8 isn't on the list for Engen",
+  ]
 }
