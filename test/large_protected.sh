@@ -1,3 +1,3 @@
 #!/bin/sh
-# Converts 20,000 applicants in 60 buildings, with --front 20 and up to 30 promises.
-exec python3 "$(dirname "$0")/large.py" 20000 60 5 20 30
+# Converts a large association with protected places.
+exec python3 "$(dirname "$0")/large.py" --applicants 20000 --buildings 60 --front 20 --promises 30

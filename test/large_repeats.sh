@@ -1,3 +1,4 @@
 #!/bin/sh
-# Converts 10,000 applicants in 100 buildings, with 40,000 repeated rows and --front 5.
-exec python3 "$(dirname "$0")/large.py" 10000 100 5 5 10 40000
+# Converts a large association with many repeated rows, and some protected places.
+exec python3 "$(dirname "$0")/large.py" --applicants 10000 --buildings 100 --repeats 40000 \
+  --front 5 --promises 10
