@@ -43,7 +43,7 @@ expect_text result/ranks.csv '1,2,Bo,2953,no,1'
 expect_text result/reversals.csv 'Engen,1,Ann,2,Bo,1'
 expect_private result result/* result/statements/*
 
-# A folder that was made beforehand keeps its own permissions, but all that's in it is private.
+# A folder that was made beforehand may be left open to others, but all that's in it is private.
 mkdir -m 777 open
 expect_exit 0 "$PROGRAM" lists.csv --date 2027-02-01 --out open
 expect_private open/* open/statements/*
