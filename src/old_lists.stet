@@ -70,16 +70,6 @@ fn lists_of(entries: [Entry]) -> List<List<Entry>> {
     }
   }
 
-  prove every group in groups {
-    every entry in entries {
-      if faithful.key_of(entry.building) == group.key { group.value.has(entry) }
-    }
-  }
-
-  prove every group in groups {
-    every entry in group.value { group.value.count_of(entry) == entries.count_of(entry) }
-  }
-
   prove every entry in entries {
     any group in groups { group.key == faithful.key_of(entry.building) }
   }

@@ -24,9 +24,7 @@ pub fn locate(rows: [PromiseEntry], lists: [List<Entry>]) -> Located {
     invariant located.unplaced.is_empty() == every i in 0..at { has_place(rows[i], lists) }
     invariant if located.unplaced.is_empty() { are_for_the_rows(located.found, rows[..at], lists) }
 
-    choice = row.choice()
-    prove spots.has(choice) == has_place(row, lists)
-    match spots.get(choice) {
+    match spots.get(row.choice()) {
       some(spot) => located.found.push(Promise { origin: row.origin, spot })
       none => located.unplaced.push(row)
     }

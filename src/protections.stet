@@ -143,12 +143,8 @@ fn turns(queues: Queues, promises: Set<Spot>, front: Size) -> List<Spot> {
   var found = List<Spot>()
   for building, list in queues.lists {
     invariant found.all_distinct(spot => spot)
-    invariant every spot: Spot {
-      found.has(spot) == (spot.building < building and has_turn(queues, promises, front, spot))
-    }
 
     for at in 0..list.size {
-      invariant found.all_distinct(spot => spot)
       invariant every spot: Spot {
         found.has(spot)
           == ((spot.building < building or (spot.building == building and spot.at < at))

@@ -35,7 +35,7 @@ pub fn find(entries: [Entry]) -> Repeats {
     invariant dropped
       == range_list(0, at).filter(i => not faithful.is_foremost(entries, i)).map(i => entries[i])
     invariant problems.is_empty() == every i in 0..at {
-      names.key(entries[i].name) == names.key(entries[foremost[i]].name)
+      faithful.is_same_name(entries[i].name, entries[foremost[i]].name)
     }
 
     invariant every i in 0..at {
